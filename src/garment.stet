@@ -1,0 +1,42 @@
+// The player's clothes, and what each needs of a hanger.
+import ./shape { Grade, Shape, Width }
+
+// `arrives` is the first week in which the player owns the garment.
+pub table Garment | narrowest: Width | widest: Width | stiffness: Grade | hook: Grade
+    | arrives: Int {
+  tee      | 34 | 44 | 3  | 3  | 1
+  blouse   | 36 | 41 | 4  | 5  | 1
+  shirt    | 40 | 46 | 6  | 6  | 1
+  flannel  | 41 | 47 | 7  | 7  | 1
+  cardigan | 35 | 40 | 6  | 8  | 1
+  sweater  | 37 | 41 | 8  | 7  | 1
+  kilt     | 34 | 46 | 9  | 9  | 1
+  blazer   | 42 | 47 | 11 | 10 | 4
+  raincoat | 40 | 48 | 10 | 13 | 7
+  pullover | 38 | 42 | 13 | 12 | 10
+  overcoat | 43 | 49 | 15 | 14 | 13
+  gown     | 41 | 44 | 17 | 17 | 16
+}
+
+pub fn Garment.is_knit(self) -> Bool { self is :cardigan | :sweater | :pullover }
+
+pub type Flaw = too_wide | too_narrow | too_limp | hook_too_open
+
+// Returns the first reason why a hanger of this shape won't hold the garment, if there's any.
+pub fn Garment.flaw_in(self, shape: Shape) -> Flaw? {
+  claim (result is none) == suits(shape, self)
+
+  if shape.width > @widest { return :too_wide }
+  if shape.width < @narrowest { return :too_narrow }
+  if shape.stiffness < @stiffness { return :too_limp }
+  if shape.hook < @hook { return :hook_too_open }
+  none
+}
+
+pub spec fn suits(shape: Shape, garment: Garment) -> Bool {
+  garment.narrowest <= shape.width <= garment.widest
+    and shape.stiffness >= garment.stiffness
+    and shape.hook >= garment.hook
+}
+
+pub fn Garment.is_stretched_by(self, flaw: Flaw) -> Bool { @is_knit() and flaw is :too_wide }
