@@ -1,0 +1,72 @@
+// The rail, and what the player's hands can do to it.
+import ./garment { Garment }
+import ./hanger { Hanger }
+
+pub const capacity = hanger.alphabet_size
+
+// A clump fills a single place on the rail, so nothing can move or remove just a part of it.
+pub type Place = bare(Hanger) | dressed(Hanger, Garment) | clump(List<Hanger>)
+
+pub fn Place.hangers(self) -> List<Hanger> {
+  match self {
+    :bare(only) | :dressed(only, _) => [only]
+    :clump(members) => members
+  }
+}
+
+pub fn Place.garment(self) -> Garment? {
+  if self is :dressed(_, worn) { worn } else { none }
+}
+
+// The places run from left to right, with no gaps between them.
+pub data Rail { places: List<Place> }
+
+pub fn Rail.hangers(self) -> List<Hanger> { @places.flat_map(place => place.hangers()) }
+
+// Returns the place of the hanger with this name or initial.
+pub fn Rail.find(self, word: Str) -> Size? {
+  @places.find_where(place => place.hangers().any(member => member.answers_to(word)))
+}
+
+pub fn Rail.holds(self, wanted: Garment) -> Bool { @places.any(place => place.garment() == wanted) }
+
+pub fn Rail.unhang(edit self, unwanted: Garment) {
+  for edit place in @places {
+    if place is :dressed(holder, worn) and worn == unwanted { place = :bare(holder) }
+  }
+}
+
+// The garment leaves any hanger that it was on, and replaces any garment that's on this one.
+pub fn Rail.hang(edit self, item: Garment, at: Size) {
+  require at < @places.size and @places[at] is not :clump(_)
+
+  holder = @places[at].hangers()[0]
+  @unhang(item)
+  @places[at] = :dressed(holder, item)
+}
+
+// Takes a place off the rail, and returns the hangers that come out.
+pub fn Rail.pull(edit self, at: Size) -> List<Hanger> {
+  require at < @places.size
+
+  @places.remove(at).hangers()
+}
+
+pub fn Rail.untangle(edit self, at: Size) {
+  require at < @places.size and @places[at] is :clump(_)
+
+  freed = @places[at].hangers().map(member => Place.bare(member))
+  @places = @places[..at] + freed + @places[at + 1..]
+}
+
+pub type Side = before | after
+
+// Moves one place next to another.
+pub fn Rail.move(edit self, from: Size, side: Side, anchor: Size) {
+  require from < @places.size and anchor < @places.size and from != anchor
+  claim is_permutation(@places, old @places)
+
+  moved = @places.remove(from)
+  anchor_now = if anchor > from { anchor - 1 } else { anchor }
+  @places.insert(if side is :before { anchor_now } else { anchor_now + 1 }, moved)
+}

@@ -1,0 +1,38 @@
+import ./sketch { initials_of, rail_of, sketch_of }
+
+test "a garment hangs in one place, and a hanger holds one garment" {
+  var rail = rail_of("A:tee B:shirt C")
+  rail.hang(:tee, 2)
+  expect sketch_of(rail) == "A B:shirt C:tee"
+  rail.hang(:tee, 1)
+  expect sketch_of(rail) == "A B:tee C"
+  expect rail.holds(:tee) and not rail.holds(:shirt)
+  rail.unhang(:tee)
+  expect sketch_of(rail) == "A B C"
+}
+
+test "pulling any hanger of a clump brings out that clump, and not the one beside it" {
+  var rail = rail_of("A BCD EF G")
+  at = rail.find(each("b", "c", "Dennis")) else panic("it's on the rail")
+  expect initials_of(rail.pull(at)) == "BCD"
+  expect sketch_of(rail) == "A EF G"
+}
+
+test "an untangled clump stays where it was" {
+  var rail = rail_of("A BCD EF")
+  rail.untangle(1)
+  expect sketch_of(rail) == "A B C D EF"
+}
+
+fn moved(from: Size, side: Side, anchor: Size) -> Text {
+  var rail = rail_of("A:tee BC D E")
+  rail.move(from, side, anchor)
+  sketch_of(rail)
+}
+
+test "a hanger moves either way, with its garment or its clump" {
+  expect moved(0, :after, 3) == "BC D E A:tee"
+  expect moved(1, :before, 3) == "A:tee D BC E"
+  expect moved(3, :before, 0) == "E A:tee BC D"
+  expect moved(3, :after, 1) == "A:tee BC E D"
+}
