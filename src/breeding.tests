@@ -1,0 +1,31 @@
+import ./sketch { rail_of, sketch_of }
+
+// Returns each way that the rail can look after breeding, with a * for each young hanger.
+fn outcomes(drawing: Str) -> List<Text> {
+  var seen = Set<Text>()
+  for seed in 0..100 {
+    var wardrobe = rail_of(drawing), register = Register {}, rng = random.new(seed)
+    births = breed(edit wardrobe, edit register, edit rng)
+    var outcome = sketch_of(wardrobe)
+    for birth in births { outcome = outcome.replace(birth.young.initial(), "*") }
+    seen.add(outcome)
+  }
+
+  seen.keys().sorted()
+}
+
+test "bare neighbors may have one young each, which hangs between them" {
+  expect outcomes("A B C") == ["A * B * C", "A * B C", "A B * C", "A B C"]
+}
+
+test "hangers that are alone, dressed, tangled or kept apart never breed" {
+  drawing = each("", "A", "A B:tee", "A:tee B:shirt", "A B:tee C", "ABC", "A BC D")
+  expect outcomes(drawing) == [drawing]
+}
+
+test "any couple may get the last room on the rail, and then breeding stops" {
+  clump = "CDEFGHIJKLMNOPQRSTUVW"
+  expect outcomes("A B {clump} X Y")
+    == ["A * B {clump} X Y", "A B {clump} X * Y", "A B {clump} X Y"]
+  expect outcomes("A B {clump} X Y Z") == ["A B {clump} X Y Z"]
+}
