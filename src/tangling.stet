@@ -1,0 +1,49 @@
+// How crowded hangers tangle into clumps.
+import random { Rng }
+import ./hanger { Hanger }
+import ./rail { Place, Rail }
+
+// This many empty hangers in a row are a crowd.
+pub const crowd_size = 5
+
+// Tangled hangers count toward a crowd, so a large clump is a danger to its neighbors.
+pub fn is_crowded(places: [Place], at: Size) -> Bool {
+  require at < places.size
+
+  if places[at] is :dressed(_, _) { return false }
+  var start = at, end = at + 1
+  while start > 0 and places[start - 1].garment() is none { start -= 1 }
+  while end < places.size and places[end].garment() is none { end += 1 }
+  places[start..end].sum(place => place.hangers().size) >= crowd_size
+}
+
+// The curled hooks that hold up heavy clothes are also the likeliest to snag.
+fn percent_chance(left: Place, right: Place) -> Int {
+  lefts = left.hangers()
+  15 + lefts[lefts.size - 1].shape.hook + right.hangers()[0].shape.hook
+}
+
+// Whether the place at `at` catches on the one before it tonight.
+fn snags(places: [Place], at: Size, edit rng: Rng) -> Bool {
+  at > 0
+    and is_crowded(places, at - 1)
+    and is_crowded(places, at)
+    and rng.below(100) < percent_chance(places[at - 1], places[at])
+}
+
+// Returns the clumps that formed or grew.
+pub fn tangle(edit wardrobe: Rail, edit rng: Rng) -> List<List<Hanger>> {
+  var places = List<Place>()
+  for at, place in wardrobe.places {
+    if snags(wardrobe.places, at, edit rng) {
+      caught = places.pop() else panic("the first place has nothing to snag")
+      places.push(:clump(caught.hangers() + place.hangers()))
+    } else {
+      places.push(place)
+    }
+  }
+
+  grown = places.filter(place => not wardrobe.places.has(place)).map(place => place.hangers())
+  wardrobe.places = places
+  grown
+}

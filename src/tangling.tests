@@ -1,0 +1,42 @@
+import ./shape { Grade, Shape }
+import ./sketch { initials_of, rail_of, sketch_of, sturdy }
+
+// Returns each way that the rail can look after tangling, with the clumps that are reported.
+fn outcomes(drawing: Str) -> List<Text> {
+  var seen = Set<Text>()
+  for seed in 0..100 {
+    var wardrobe = rail_of(drawing), rng = random.new(seed)
+    reported = tangle(edit wardrobe, edit rng).map(clump => initials_of(clump)).join(" ")
+    seen.add("{sketch_of(wardrobe)} ({reported})")
+  }
+
+  seen.keys().sorted()
+}
+
+test "up to four empty hangers in a row never tangle" {
+  drawing = each("", "A B C D", "AB CD", "A B C D E:tee F G H I")
+  expect outcomes(drawing) == ["{drawing} ()"]
+}
+
+test "in a crowd, clumps catch bare neighbors and each other, but never a dressed hanger" {
+  expect outcomes("A:tee BC DE F G:shirt") == [
+    "A:tee BC DE F G:shirt ()",
+    "A:tee BC DEF G:shirt (DEF)",
+    "A:tee BCDE F G:shirt (BCDE)",
+    "A:tee BCDEF G:shirt (BCDEF)",
+  ]
+}
+
+fn snags_in_a_thousand(hook: Grade) -> Int {
+  crowd = rail_of("A B C D E", Shape { ..sturdy, hook })
+  var rng = random.new(1), count = 0
+  for _ in 0..1000 {
+    if snags(crowd.places, 1, edit rng) { count += 1 }
+  }
+
+  count
+}
+
+test "curled hooks snag more often than open ones" {
+  expect snags_in_a_thousand(20) > 2 * snags_in_a_thousand(1)
+}
