@@ -1,0 +1,35 @@
+// How the player hangs laundry without thinking: on the best hangers. That leaves the worst ones
+// bare, and free to breed.
+import ./garment { Garment }
+import ./rail { Rail }
+import ./shape { Shape }
+
+// Returns the place of the strongest bare hanger that will do and has no ribbon.
+fn best_free(wardrobe: Rail, will_do: fn(Shape) -> Bool) -> Size? {
+  var best: Size? = none, best_strength = 0
+  for at, place in wardrobe.places {
+    :bare(free) = place else continue
+    if not free.has_ribbon and will_do(free.shape) and free.shape.strength() > best_strength {
+      best = at
+      best_strength = free.shape.strength()
+    }
+  }
+
+  best
+}
+
+// The heaviest garment chooses first. Those that nothing suits make do with what's left at the end,
+// so that they never take a hanger that would have kept another garment up.
+pub fn hang_up(edit wardrobe: Rail, basket: [Garment]) {
+  var unsuited = List<Garment>()
+  for item in basket.sorted_by(item => -(item.stiffness + item.hook)) {
+    match best_free(wardrobe, build => item.flaw_in(build) is none) {
+      some(at) => wardrobe.hang(item, at)
+      none => unsuited.push(item)
+    }
+  }
+
+  for item in unsuited {
+    if best_free(wardrobe, _ => true) is some(at) { wardrobe.hang(item, at) }
+  }
+}
