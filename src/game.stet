@@ -1,13 +1,16 @@
 // A whole game: a wardrobe, kept week by week until the wedding.
+part chores
+
 import random { Rng }
 import ./garment { Garment }
 import ./habit
 import ./hanger { Hanger, Register }
 import ./night { Night }
-import ./rail { Place, Rail }
+import ./rail { Place, Rail, Side }
 import ./shape { Shape }
 
 pub const last_week = Garment.gown.arrives
+pub const pulls_a_week = 3
 pub const gown_bonus = 30
 const spare_founders = 6
 
@@ -23,6 +26,7 @@ pub type Game {
   pub readonly rail: Rail,
   pub readonly founders: List<Shape>,
   pub readonly history: List<Week> = [],
+  pub readonly pulls_left: Size = pulls_a_week,  // for giving away and untangling
   register: Register,
   rng: Rng,
 }
@@ -76,6 +80,7 @@ pub fn Game.end_week(edit self) {
   stayed_up = @rail.places.filter_map(place => place.garment())
   herd = @rail.hangers().map(member => member.shape)
   @history.push(Week { night: events, stayed_up, never_hung, herd })
+  @pulls_left = pulls_a_week
 
   for item in stayed_up {
     if @rng.below(2) == 0 { @rail.unhang(item) }

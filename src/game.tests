@@ -1,4 +1,4 @@
-import ./sketch { rail_of, sturdy }
+import ./sketch { rail_of, sketch_of, sturdy }
 
 // Returns a game in this week, with this rail.
 pub fn game_with(drawn: Rail, week: Int = 1) -> Game {
@@ -36,4 +36,52 @@ test "with no hangers, the laundry stays in the basket" {
   var game = game_with(rail_of(""))
   game.end_week()
   expect game.basket().size == 7 and game.score() == 0
+}
+
+const cluttered = "A:tee B CDE F GH I"
+
+fn after(chore: Chore) -> Text {
+  var game = game_with(rail_of(cluttered))
+  game.perform(chore)
+  sketch_of(game.rail)
+}
+
+test "chores rearrange the rail" {
+  expect after(:hang_laundry) == "A:tee B:kilt CDE F:sweater GH I:cardigan"
+  expect after(:hang(:shirt, "agnes")) == "A:shirt B CDE F GH I"
+  expect after(:unhang(:tee)) == "A B CDE F GH I"
+  expect after(:move(["i", "d", "a", "c"], :before, "h")) == "B F I CDE A:tee GH"
+  expect after(:move(["i", "b"], :after, "f")) == "A:tee CDE F I B GH"
+  expect after(:give(["i", "d", "a", "e"])) == "B F GH"
+  expect after(:untangle("d")) == "A:tee B C D E F GH I"
+}
+
+test "a chore that can't be done says why" {
+  expect after(:give(["b", "z"])) fails :no_such_hanger("z")
+  expect after(:give(["a", "b", "c", "f"])) fails :too_few_pulls(3)
+  expect after(:hang(:gown, "b")) fails :not_owned_yet(:gown)
+  expect after(:hang(:shirt, "c")) fails :tangled
+  expect after(:unhang(:shirt)) fails :not_hanging(:shirt)
+  expect after(:untangle("b")) fails :not_tangled
+  expect after(:move(["c"], :after, "e")) fails :beside_itself
+}
+
+test "giving and untangling share three pulls a week" {
+  var game = game_with(rail_of(cluttered))
+  game.perform(:give(["a", "c"]))
+  game.perform(:untangle("g"))
+  expect game.basket().has(:tee)
+  expect game.perform(:give(["b"])) fails :too_few_pulls(0)
+  game.end_week()
+  expect game.pulls_left == 3
+}
+
+test "a kept hanger stays bare until it's released" {
+  var game = game_with(rail_of("A:tee"))
+  game.perform(:keep(["a"]))
+  game.perform(:hang_laundry)
+  expect sketch_of(game.rail) == "A"
+  game.perform(:release(["a"]))
+  game.perform(:hang_laundry)
+  expect sketch_of(game.rail) == "A:kilt"
 }

@@ -45,6 +45,21 @@ pub fn Rail.hang(edit self, item: Garment, at: Size) {
   @places[at] = :dressed(holder, item)
 }
 
+// A ribbon keeps a hanger for breeding, so any garment comes off it.
+pub fn Rail.tie_ribbon(edit self, at: Size) {
+  if @places[at].garment() is some(worn) { @unhang(worn) }
+  @places[at].set_ribbons(true)
+}
+
+pub fn Rail.untie_ribbon(edit self, at: Size) { @places[at].set_ribbons(false) }
+
+fn Place.set_ribbons(edit self, has_ribbon: Bool) {
+  match edit self {
+    :bare(only) | :dressed(only, _) => only.has_ribbon = has_ribbon
+    :clump(members) => for edit member in members { member.has_ribbon = has_ribbon }
+  }
+}
+
 // Takes a place off the rail, and returns the hangers that come out.
 pub fn Rail.pull(edit self, at: Size) -> List<Hanger> {
   require at < @places.size
@@ -69,4 +84,17 @@ pub fn Rail.move(edit self, from: Size, side: Side, anchor: Size) {
   moved = @places.remove(from)
   anchor_now = if anchor > from { anchor - 1 } else { anchor }
   @places.insert(if side is :before { anchor_now } else { anchor_now + 1 }, moved)
+}
+
+// Moves several places next to another, in the order given.
+pub fn Rail.line_up(edit self, chosen: [Size], side: Side, anchor: Size) {
+  var neighbor = copy @places[anchor]
+  for turn, mover in chosen.map(at => @places[at]) {
+    @move(@position_of(mover), if turn == 0 { side } else { :after }, @position_of(neighbor))
+    neighbor = mover
+  }
+}
+
+fn Rail.position_of(self, place: Place) -> Size {
+  @places.find(place) else panic("a move keeps every place on the rail")
 }

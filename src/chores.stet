@@ -1,0 +1,77 @@
+// What the player can do while the door is open. Hangers are given by name or initial.
+part of game
+
+pub type Chore =
+  | hang_laundry
+  | hang(Garment, on: Text)
+  | unhang(Garment)
+  | keep(List<Text>)
+  | release(List<Text>)
+  | move(List<Text>, Side, anchor: Text)
+  | give(List<Text>)
+  | untangle(Text)
+
+pub type Refusal =
+  | no_such_hanger(Text)
+  | not_owned_yet(Garment)
+  | not_hanging(Garment)
+  | tangled
+  | not_tangled
+  | beside_itself
+  | too_few_pulls(left: Int)
+
+pub fn Game.perform(edit self, chore: Chore) {
+  claim if fails { identical(self, old self) }
+
+  match chore {
+    :hang_laundry => habit.hang_up(edit @rail, @basket())
+    :hang(item, name) => @hang(item, @locate(name))
+    :unhang(item) => @unhang(item)
+    :keep(names) => for at in @locate_all(names) { @rail.tie_ribbon(at) }
+    :release(names) => for at in @locate_all(names) { @rail.untie_ribbon(at) }
+    :move(names, side, anchor) => @move(@locate_all(names), side, @locate(anchor))
+    :give(names) => @give(@locate_all(names))
+    :untangle(name) => @untangle(@locate(name))
+  }
+}
+
+fn Game.locate(self, name: Str) -> Size { @rail.find(name) else fail Refusal.no_such_hanger(name) }
+
+// A place is listed once, even if two of the names are in one clump.
+fn Game.locate_all(self, names: [Text]) -> List<Size> {
+  var found = List<Size>()
+  for name in names { found.push_unique(@locate(name)) }
+  found
+}
+
+fn Game.hang(edit self, item: Garment, at: Size) {
+  if item.arrives > @week() { fail Refusal.not_owned_yet(item) }
+  if @rail.places[at] is :clump(_) { fail Refusal.tangled }
+  @rail.hang(item, at)
+}
+
+fn Game.unhang(edit self, item: Garment) {
+  if not @rail.holds(item) { fail Refusal.not_hanging(item) }
+  @rail.unhang(item)
+}
+
+fn Game.move(edit self, chosen: [Size], side: Side, anchor: Size) {
+  if chosen.has(anchor) { fail Refusal.beside_itself }
+  @rail.line_up(chosen, side, anchor)
+}
+
+fn Game.spend_pulls(edit self, count: Size) {
+  if count > @pulls_left { fail Refusal.too_few_pulls(@pulls_left) }
+  @pulls_left -= count
+}
+
+fn Game.give(edit self, chosen: [Size]) {
+  @spend_pulls(chosen.size)
+  for at in reverse chosen.sorted() { _ = @rail.pull(at) }
+}
+
+fn Game.untangle(edit self, at: Size) {
+  if @rail.places[at] is not :clump(_) { fail Refusal.not_tangled }
+  @spend_pulls(1)
+  @rail.untangle(at)
+}
