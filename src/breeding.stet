@@ -9,10 +9,17 @@ const percent_chance = 60
 pub data Birth { left: Hanger, right: Hanger, young: Hanger }
 
 // Returns the hangers at `at` and just after it, if they can breed.
-pub fn couple_at(places: [Place], at: Size) -> (Hanger, Hanger)? {
+fn couple_at(places: [Place], at: Size) -> (Hanger, Hanger)? {
   :bare(left) = try places.get(at) else return none
   :bare(right) = try places.get(at + 1) else return none
   (left, right)
+}
+
+// Whether the hanger at `at` has a chance of being a parent tonight.
+pub fn may_breed(wardrobe: Rail, at: Size) -> Bool {
+  has_mate = couple_at(wardrobe.places, at) is not none
+    or (at > 0 and couple_at(wardrobe.places, at - 1) is not none)
+  has_mate and wardrobe.hangers().size < rail.capacity
 }
 
 // Returns, for each place, any birth between it and the next. Couples take their turns in a random

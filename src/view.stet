@@ -1,0 +1,124 @@
+// What the player sees while the door is open.
+import unicode
+import ./breeding
+import ./game { Game }
+import ./garment { Flaw, Garment }
+import ./night
+import ./prose
+import ./rail { Place, Rail }
+import ./tangling
+
+pub table describe(flaw: Flaw) -> Str {
+  :too_wide      => "too wide"
+  :too_narrow    => "too narrow"
+  :too_limp      => "too limp"
+  :hook_too_open => "too open in the hook"
+}
+
+// Each hanger is three columns wide, so a full rail fits an ordinary terminal.
+fn shoulders(place: Place) -> Text {
+  match place {
+    :bare(only) => if only.has_ribbon { `/*\` } else { `/_\` }
+    :dressed(_, _) => `/#\`
+    :clump(members) => "/" + "X".repeat(3 * members.size - 2) + `\`
+  }
+}
+
+fn hem(place: Place) -> Text {
+  if place is :dressed(_, _) { "|#|" } else { "   ".repeat(place.hangers().size) }
+}
+
+pub fn picture(wardrobe: Rail) -> Text {
+  herd = wardrobe.hangers()
+  rows = [
+    herd.map(member => " {member.initial()} ").join(""),
+    "=?=".repeat(herd.size).pad_end(3 * rail.capacity, '='),
+    wardrobe.places.map(place => shoulders(place)).join(""),
+    wardrobe.places.map(place => hem(place)).join(""),
+  ]
+  rows.map(row => "{row.trim_end()}").join("\n").trim_end()
+}
+
+// Says what a place holds, and what tonight may bring for it.
+fn outlook(wardrobe: Rail, at: Size) -> List<Text> {
+  places = wardrobe.places
+  var notes = List<Text>()
+  match places[at] {
+    :dressed(_, worn) => notes.push(worn.name)
+    :clump(members) => notes.push("in {members[0].name()}'s clump of {members.size}")
+    :bare(_) => if breeding.may_breed(wardrobe, at) { notes.push("may breed") }
+  }
+
+  if night.fall_from(places[at]) is some(fall) { notes.push("WILL FALL: {describe(fall.flaw)}") }
+  if tangling.is_crowded(places, at) { notes.push("crowded") }
+  notes
+}
+
+fn roster(wardrobe: Rail) -> Text {
+  var rows: List<List<Text>> = [["Hanger", "Width", "Stiff", "Hook"]]
+  for at, place in wardrobe.places {
+    for member in place.hangers() {
+      var notes = outlook(wardrobe, at)
+      if member.has_ribbon { notes.insert(0, "ribbon") }
+      build = member.shape
+      rows.push([
+        member.name(),
+        "{build.width}",
+        "{build.stiffness}",
+        "{build.hook}",
+        notes.join(", "),
+      ])
+    }
+  }
+
+  unicode.format_table(rows, [:left, :right, :right, :right])
+}
+
+pub fn garment_list(items: [Garment]) -> Text { prose.list(items.map(item => "{item.name}")) }
+
+pub fn basket(state: Game) -> Text {
+  laundry = state.basket()
+  if laundry.is_empty() { return "The basket is empty." }
+  prose.wrap("In the basket: {garment_list(laundry)}.")
+}
+
+pub fn look(state: Game) -> Text {
+  status = [
+    "Week {state.week()} of {game.last_week}",
+    "{state.rail.hangers().size} of {rail.capacity} hangers",
+    "{state.pulls_left.with_noun("pull")} left",
+    "score {state.score()}",
+  ]
+  """
+    {status.join(" | ")}
+
+    {picture(state.rail)}
+
+    {roster(state.rail)}
+    {basket(state)}
+    """
+}
+
+fn whereabouts(state: Game, item: Garment) -> Text {
+  if item.arrives > state.week() { return "week {item.arrives}" }
+  place = state.rail.places.first_where(place => place.garment() == item) else return "basket"
+  "on {place.hangers()[0].name()}"
+}
+
+pub fn clothes(state: Game) -> Text {
+  var rows: List<List<Text>> = [["Garment", "Width", "Stiff", "Hook", "Where", "Suited by"]]
+  for item in Garment.all {
+    suitors = state.rail.hangers().filter(member => item.flaw_in(member.shape) is none)
+    initials = suitors.map(member => "{member.initial()}").sorted().join("")
+    rows.push([
+      if item.is_knit() { "{item.name} (knit)" } else { "{item.name}" },
+      "{item.narrowest}-{item.widest}",
+      "{item.stiffness}+",
+      "{item.hook}+",
+      whereabouts(state, item),
+      if suitors.is_empty() { "none yet" } else { initials },
+    ])
+  }
+
+  unicode.format_table(rows, [:left, :right, :right, :right]).trim_end()
+}
