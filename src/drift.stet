@@ -1,0 +1,61 @@
+// How the herd's average shape changes over the weeks.
+import unicode
+import ./game { Game }
+import ./prose
+import ./shape { Shape }
+
+table Measure | less: Str               | more: Str {
+  width       | "narrower"              | "wider"
+  stiffness   | "limper"                | "stiffer"
+  hook        | "more open in the hook" | "more curled in the hook"
+}
+
+fn Measure.taken_of(self, build: Shape) -> Int {
+  match self {
+    :width => build.width
+    :stiffness => build.stiffness
+    :hook => build.hook
+  }
+}
+
+fn Measure.mean(self, herd: [Shape]) -> F64 {
+  require not herd.is_empty()
+
+  F64(herd.sum(build => @taken_of(build))) / F64(herd.size)
+}
+
+// Returns none if the change is too small to notice.
+fn Measure.describe(self, change: F64) -> Text? {
+  if change.abs() < 0.5 { return none }
+  degree = if change.abs() < 1.5 { "a little " } else if change.abs() < 4.0 { "" } else { "much " }
+  "{degree}{if change < 0.0 { @less } else { @more }}"
+}
+
+pub fn summary(founders: [Shape], herd: [Shape]) -> Text {
+  if herd.is_empty() {
+    return "The herd is extinct. The wardrobe has never been so quiet."
+  }
+
+  means = Measure.all.map(measure => "{measure.name} {measure.mean(herd).to_fixed(1)}")
+  changes = Measure.all.filter_map(measure => {
+    measure.describe(measure.mean(herd) - measure.mean(founders))
+  })
+
+  trend = if changes.is_empty() { "hardly changed" } else { "grown {prose.list(changes)}" }
+  "The herd of {herd.size} averages {prose.list(means)}. Since you began, it has {trend}."
+}
+
+fn chart_row(label: Str, herd: [Shape]) -> List<Text> {
+  var row: List<Text> = [label, "{herd.size}"]
+  if herd.is_empty() { return row }
+  for measure in Measure.all { row.push(measure.mean(herd).to_fixed(1)) }
+  row.push("#".repeat(herd.sum(build => build.strength()) / herd.size))
+  row
+}
+
+pub fn chart(state: Game) -> Text {
+  var rows: List<List<Text>> = [["Week", "Herd", "Width", "Stiff", "Hook", "Stiff + hook"]]
+  rows.push(chart_row("start", state.founders))
+  for index, week in state.history { rows.push(chart_row("{index + 1}", week.herd)) }
+  unicode.format_table(rows, [:right, :right, :right, :right, :right]).trim_end()
+}
