@@ -1,0 +1,115 @@
+// What the player finds on opening the door.
+import ./breeding { Birth }
+import ./drift
+import ./game { Game, Week }
+import ./garment { Garment }
+import ./hanger { Hanger }
+import ./night { Fall }
+import ./prose
+import ./view
+
+pub fn name_list(members: [Hanger]) -> Text { prose.list(members.map(member => "{member.name()}")) }
+
+fn tell_birth(birth: Birth) -> Text {
+  build = birth.young.shape
+  "{birth.left.name()} and {birth.right.name()} had {birth.young.name()}: "
+    + "width {build.width}, stiffness {build.stiffness}, hook {build.hook}."
+}
+
+fn tell_fall(fall: Fall) -> Text {
+  item = fall.garment
+  name = fall.hanger.name()
+  build = fall.hanger.shape
+  widths = "(width {build.width}, needs {item.narrowest}-{item.widest})"
+  match fall.flaw {
+    :too_wide if fall.is_stretch() =>
+      "{name} stretched the {item.name} until it grew horns and oozed to the floor {widths}."
+    :too_wide => "The {item.name} strained across {name}, and sprang off {widths}."
+    :too_narrow => "The {item.name} slid quietly off {name}'s shoulders {widths}."
+    :too_limp => "{name} sagged, and let the {item.name} fall "
+      + "(stiffness {build.stiffness}, needs {item.stiffness})."
+    :hook_too_open => "{name} lost hold of the rail, and dropped the {item.name} "
+      + "(hook {build.hook}, needs {item.hook})."
+  }
+}
+
+fn events(week: Week) -> List<Text> {
+  var told = week.night.births.map(birth => tell_birth(birth))
+  for clump in week.night.clumps { told.push("{name_list(clump)} have tangled into a clump.") }
+  for fall in week.night.falls { told.push(tell_fall(fall)) }
+  if not week.never_hung.is_empty() {
+    told.push("For want of hangers, the {view.garment_list(week.never_hung)} lay on a chair.")
+  }
+
+  if told.is_empty() {
+    told.push("Nothing has moved. They may know that you're watching.")
+  }
+
+  told
+}
+
+pub fn weekly(state: Game) -> Text {
+  require not state.history.is_empty()
+
+  number = state.history.size
+  week = state.history[number - 1]
+  tally = "{week.stayed_up.size} of {game.owned_in(number).size} garments stayed up"
+  """
+    --- Week {number}, in the dark ---
+    {events(week).map(event => prose.wrap("* {event}", "  ")).join("\n")}
+
+    {tally}, and the week scores {week.points()}.
+    {prose.wrap(drift.summary(state.founders, week.herd))}
+    """
+}
+
+// Announces any garment that's new this week, and the next one, so there's time to breed for it.
+pub fn forecast(week: Int) -> Text {
+  var news = List<Text>()
+  for item in Garment.all {
+    if week > 1 and item.arrives == week { news.push("The {item.name} has arrived.") }
+  }
+
+  if Garment.all.filter(item => item.arrives > week).min_by(item => item.arrives) is some(next) {
+    news.push("In week {next.arrives} comes the {next.name}, which needs {needs(next)}.")
+  } else {
+    news.push("The wedding is in a week. Close the door when you dare.")
+  }
+
+  prose.wrap(news.join(" "))
+}
+
+pub fn needs(item: Garment) -> Text {
+  "width {item.narrowest}-{item.widest}, stiffness {item.stiffness} and hook {item.hook}"
+}
+
+fn title(score: Int) -> Str {
+  if score >= 160 { return "Grand Breeder of the Rail" }
+  if score >= 135 { return "Hanger Whisperer" }
+  if score >= 110 { return "Competent Adult" }
+  if score >= 70 { return "Tenant of the Herd" }
+  "Keeper of the Floordrobe"
+}
+
+pub fn ending(state: Game) -> Text {
+  require state.is_over()
+
+  wedding = if state.history.any(week => week.stayed_up.has(:gown)) {
+    "The gown hangs without a crease. Nobody at the wedding will know what it took."
+  } else {
+    "The gown spent the week in a heap. You tell the guests that it's crushed silk."
+  }
+
+  falls = state.history.flat_map(week => week.night.falls)
+  tallies = [
+    state.history.sum(week => week.night.births.size).with_noun("birth"),
+    falls.size.with_noun("fall"),
+    falls.count(fall => fall.is_stretch()).with_noun("stretching"),
+  ]
+  """
+    --- The wedding ---
+    {wedding}
+    Your wardrobe saw {prose.list(tallies)}.
+    Final score: {state.score()}. Your title: {title(state.score())}.
+    """
+}
