@@ -4,7 +4,7 @@ import ./hanger { Hanger, Register }
 import ./rail { Place, Rail }
 import ./shape
 
-const percent_chance = 60
+const percent_chance = 80
 
 pub data Birth { left: Hanger, right: Hanger, young: Hanger }
 

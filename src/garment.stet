@@ -12,10 +12,10 @@ pub table Garment | narrowest: Width | widest: Width | stiffness: Grade | hook: 
   sweater  | 37 | 41 | 8  | 7  | 1
   kilt     | 34 | 46 | 9  | 9  | 1
   blazer   | 42 | 47 | 11 | 10 | 4
-  raincoat | 40 | 48 | 10 | 13 | 7
-  pullover | 38 | 42 | 13 | 12 | 10
-  overcoat | 43 | 49 | 15 | 14 | 13
-  gown     | 41 | 44 | 17 | 17 | 16
+  raincoat | 40 | 48 | 10 | 12 | 7
+  pullover | 38 | 42 | 12 | 12 | 10
+  overcoat | 43 | 49 | 13 | 13 | 13
+  gown     | 41 | 44 | 15 | 15 | 16
 }
 
 pub fn Garment.is_knit(self) -> Bool { self is :cardigan | :sweater | :pullover }

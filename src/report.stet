@@ -84,10 +84,10 @@ pub fn needs(item: Garment) -> Text {
 }
 
 fn title(score: Int) -> Str {
-  if score >= 160 { return "Grand Breeder of the Rail" }
-  if score >= 135 { return "Hanger Whisperer" }
-  if score >= 110 { return "Competent Adult" }
-  if score >= 70 { return "Tenant of the Herd" }
+  if score >= 165 { return "Grand Breeder of the Rail" }
+  if score >= 140 { return "Hanger Whisperer" }
+  if score >= 120 { return "Competent Adult" }
+  if score >= 95 { return "Tenant of the Herd" }
   "Keeper of the Floordrobe"
 }
 

@@ -28,7 +28,7 @@ test "each fall names the measure that was to blame" {
   expect told(:blouse).ends_with("sprang off (width 42, needs 36-41).")
   expect told(:overcoat).ends_with("off Agnes's shoulders (width 42, needs 43-49).")
   expect told(:blazer).ends_with("let the blazer fall (stiffness 10, needs 11).")
-  expect told(:raincoat).ends_with("dropped the raincoat (hook 9, needs 13).")
+  expect told(:raincoat).ends_with("dropped the raincoat (hook 9, needs 12).")
 }
 
 test "the forecast announces what's new and what's next" {

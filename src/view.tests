@@ -31,7 +31,7 @@ test "a garment is in the basket, on a hanger or still to come" {
   state.perform(:hang(:tee, "b"))
   expect whereabouts(state, :tee) == "on Boris"
   expect whereabouts(state, :kilt) == "basket"
-  expect clothes(state).ends_with("gown             41-44    17+   17+  week 16   none yet")
+  expect clothes(state).ends_with("gown             41-44    15+   15+  week 16   none yet")
   expect look(state).starts_with("Week 1 of 16 | 13 of 26 hangers | 3 pulls left | score 0\n")
   expect look(state).ends_with("In the basket: blouse, shirt, flannel, cardigan, sweater and kilt.")
 }
