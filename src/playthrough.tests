@@ -1,0 +1,88 @@
+// Plays random games by typing, and checks the rules in NOTES.md after every line.
+import random { Rng }
+import ./game { Game }
+import ./garment { Garment }
+import ./hanger { Hanger }
+import ./rail { Rail }
+import ./session
+
+fn random_line(edit rng: Rng) -> Text {
+  first = Char('a' + u8(rng.below(26)))
+  second = Char('a' + u8(rng.below(26)))
+  item = Garment.all[rng.below(Garment.all.size)].name
+  match rng.below(12) {
+    0 => "close"
+    1 => "give {first}"
+    2 => "untangle {first}"
+    3 => "hang"
+    4 => "unhang {item}"
+    5 => "keep {first} {second}"
+    6 => "release {first} {second}"
+    7 => "move {first} before {second}"
+    8 => "move {first} {second} after a"
+    else => "hang {item} on {first}"
+  }
+}
+
+fn census(herd: [Hanger]) -> List<Text> {
+  herd.map(member => "{member.number} {member.shape}").sorted()
+}
+
+fn check_night(dusk: Rail, state: Game) {
+  week = state.history[state.history.size - 1]
+  young = week.night.births.map(birth => birth.young)
+  expect census(state.rail.hangers()) == census(dusk.hangers() + young)
+
+  for birth in week.night.births {
+    at = dusk.places.find(:bare(birth.left)) else panic("a parent wasn't bare")
+    expect dusk.places[at + 1] == :bare(birth.right)
+  }
+
+  for place in dusk.places {
+    :dressed(holder, item) = place else continue
+    is_suited = item.narrowest <= holder.shape.width <= item.widest
+      and holder.shape.stiffness >= item.stiffness
+      and holder.shape.hook >= item.hook
+    expect week.stayed_up.has(item) == is_suited
+  }
+
+  accounted = week.stayed_up + week.never_hung + week.night.falls.map(fall => fall.garment)
+  expect accounted.sorted_by(item => Int(item)) == game.owned_in(state.history.size)
+}
+
+fn check_chore(line: Str, earlier: Game, state: Game) {
+  var staying = copy earlier.rail.places
+  if line.strip_prefix("give ") is some(initial) and earlier.pulls_left > 0 {
+    staying.retain(
+      place => place.hangers().all(member => member.initial() != initial.upper_ascii())
+    )
+  }
+
+  expect census(state.rail.hangers()) == census(staying.flat_map(place => place.hangers()))
+}
+
+fn check_rail(wardrobe: Rail) {
+  initials = wardrobe.hangers().map(member => "{member.initial()}")
+  expect Set.of(initials).size == initials.size
+  hanging = wardrobe.places.filter_map(place => place.garment())
+  expect Set.of(hanging).size == hanging.size
+  for place in wardrobe.places {
+    if place is :clump(members) { expect members.size >= 2 }
+  }
+}
+
+test "the rules hold whatever is typed" (seed: Int, typing_seed: Int) {
+  var state = Game.new(seed), rng = random.new(typing_seed)
+  while not state.is_over() {
+    earlier = copy state
+    line = random_line(edit rng)
+    _ = session.respond(edit state, line)
+    if line == "close" {
+      check_night(earlier.rail, state)
+    } else {
+      check_chore(line, earlier, state)
+    }
+
+    check_rail(state.rail)
+  }
+}
