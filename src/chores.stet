@@ -21,7 +21,14 @@ pub type Refusal =
   | too_few_pulls(left: Int)
 
 pub fn Game.perform(edit self, chore: Chore) {
+  // A chore that's refused changes nothing.
   claim if fails { identical(self, old self) }
+
+  // Giving a hanger away removes its whole clump, and leaves the rest of the rail as it was.
+  claim if succeeds and chore is :give(names) {
+    @rail.places
+      == (old @rail.places).filter(place => not names.any(name => place.has_hanger(name)))
+  }
 
   match chore {
     :hang_laundry => habit.hang_up(edit @rail, @basket())
@@ -30,7 +37,7 @@ pub fn Game.perform(edit self, chore: Chore) {
     :keep(names) => for at in @locate_all(names) { @rail.tie_ribbon(at) }
     :release(names) => for at in @locate_all(names) { @rail.untie_ribbon(at) }
     :move(names, side, anchor) => @move(@locate_all(names), side, @locate(anchor))
-    :give(names) => @give(@locate_all(names))
+    :give(names) => @give(names)
     :untangle(name) => @untangle(@locate(name))
   }
 }
@@ -65,9 +72,9 @@ fn Game.spend_pulls(edit self, count: Size) {
   @pulls_left -= count
 }
 
-fn Game.give(edit self, chosen: [Size]) {
-  @spend_pulls(chosen.size)
-  for at in reverse chosen.sorted() { _ = @rail.pull(at) }
+fn Game.give(edit self, names: [Text]) {
+  @spend_pulls(@locate_all(names).size)
+  @rail.pull(names)
 }
 
 fn Game.untangle(edit self, at: Size) {

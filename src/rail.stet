@@ -18,15 +18,22 @@ pub fn Place.garment(self) -> Garment? {
   if self is :dressed(_, worn) { worn } else { none }
 }
 
+pub fn Place.has_hanger(self, word: Str) -> Bool {
+  claim result == match self {
+    :bare(only) | :dressed(only, _) => only.answers_to(word)
+    :clump(members) => any member in members { member.answers_to(word) }
+  }
+
+  @hangers().any(member => member.answers_to(word))
+}
+
 // The places run from left to right, with no gaps between them.
 pub data Rail { places: List<Place> }
 
 pub fn Rail.hangers(self) -> List<Hanger> { @places.flat_map(place => place.hangers()) }
 
 // Returns the place of the hanger with this name or initial.
-pub fn Rail.find(self, word: Str) -> Size? {
-  @places.find_where(place => place.hangers().any(member => member.answers_to(word)))
-}
+pub fn Rail.find(self, word: Str) -> Size? { @places.find_where(place => place.has_hanger(word)) }
 
 pub fn Rail.holds(self, wanted: Garment) -> Bool { @places.any(place => place.garment() == wanted) }
 
@@ -60,11 +67,9 @@ fn Place.set_ribbons(edit self, has_ribbon: Bool) {
   }
 }
 
-// Takes a place off the rail, and returns the hangers that come out.
-pub fn Rail.pull(edit self, at: Size) -> List<Hanger> {
-  require at < @places.size
-
-  @places.remove(at).hangers()
+// Takes these hangers off the rail, with whatever they're tangled in.
+pub fn Rail.pull(edit self, names: [Text]) {
+  @places.retain(place => not names.any(name => place.has_hanger(name)))
 }
 
 pub fn Rail.untangle(edit self, at: Size) {

@@ -1,4 +1,4 @@
-import ./sketch { initials_of, rail_of, sketch_of }
+import ./sketch { rail_of, sketch_of }
 
 test "a garment hangs in one place, and a hanger holds one garment" {
   var rail = rail_of("A:tee B:shirt C")
@@ -13,8 +13,7 @@ test "a garment hangs in one place, and a hanger holds one garment" {
 
 test "pulling any hanger of a clump brings out that clump, and not the one beside it" {
   var rail = rail_of("A BCD EF G")
-  at = rail.find(each("b", "c", "Dennis")) else panic("it's on the rail")
-  expect initials_of(rail.pull(at)) == "BCD"
+  rail.pull([each("b", "c", "Dennis")])
   expect sketch_of(rail) == "A EF G"
 }
 
