@@ -8,6 +8,18 @@ const percent_chance = 80
 
 pub data Birth { left: Hanger, right: Hanger, young: Hanger }
 
+// The parents hung bare at `at` and just after it, and their young takes after them.
+pub spec fn is_born_at(birth: Birth, places: [Place], at: Int) -> Bool {
+  0 <= at < places.size - 1
+    and places[at] == :bare(birth.left)
+    and places[at + 1] == :bare(birth.right)
+    and shape.takes_after(birth.young.shape, birth.left.shape, birth.right.shape)
+}
+
+pub spec fn is_born_of_neighbors(birth: Birth, places: [Place]) -> Bool {
+  any at in 0..places.size { is_born_at(birth, places, at) }
+}
+
 // Returns the hangers at `at` and just after it, if they can breed.
 fn couple_at(places: [Place], at: Size) -> (Hanger, Hanger)? {
   :bare(left) = try places.get(at) else return none
@@ -25,6 +37,11 @@ pub fn may_breed(wardrobe: Rail, at: Size) -> Bool {
 // Returns, for each place, any birth between it and the next. Couples take their turns in a random
 // order, so that neither end of the rail is favored when room is short.
 fn conceive(dusk: Rail, edit register: Register, edit rng: Rng) -> List<Birth?> {
+  claim result.size == dusk.places.size
+  claim every at, cradle in result {
+    if cradle is some(birth) { is_born_at(birth, dusk.places, at) }
+  }
+
   var turns = List.filled_by(dusk.places.size, at => Size(at))
   rng.shuffle(edit turns)
 
@@ -44,6 +61,19 @@ fn conceive(dusk: Rail, edit register: Register, edit rng: Rng) -> List<Birth?> 
 
 // Each couple may have one young, which hangs between them.
 pub fn breed(edit wardrobe: Rail, edit register: Register, edit rng: Rng) -> List<Birth> {
+  claim every birth in result { is_born_of_neighbors(birth, old wardrobe.places) }
+
+  // The rail gains these young and nothing else, and it loses nothing.
+  claim every place: Place {
+    wardrobe.places.has(place)
+      == ((old wardrobe.places).has(place) or any birth in result { place == :bare(birth.young) })
+  }
+
+  claim every member: Hanger {
+    wardrobe.has(member)
+      == ((old wardrobe).has(member) or any birth in result { birth.young == member })
+  }
+
   cradles = conceive(wardrobe, edit register, edit rng)
   var places = List<Place>(), births = List<Birth>()
   for at, place in wardrobe.places {

@@ -18,7 +18,18 @@ pub fn fall_from(place: Place) -> Fall? {
   Fall { garment: worn, hanger: holder, flaw: try worn.flaw_in(holder.shape) }
 }
 
+// A garment is on a hanger at dawn exactly when it was left there and the hanger suits it.
+pub spec fn only_suited_stay_up(dusk: Rail, dawn: Rail) -> Bool {
+  every holder: Hanger, item: Garment {
+    dawn.places.has(:dressed(holder, item))
+      == (dusk.places.has(:dressed(holder, item)) and garment.suits(holder.shape, item))
+  }
+}
+
 fn drop_unsuited(edit wardrobe: Rail) -> List<Fall> {
+  claim every member: Hanger { wardrobe.has(member) == (old wardrobe).has(member) }
+  claim only_suited_stay_up(old wardrobe, wardrobe)
+
   falls = wardrobe.places.filter_map(place => fall_from(place))
   for edit place in wardrobe.places {
     if fall_from(place) is some(fall) { place = :bare(fall.hanger) }
@@ -29,6 +40,17 @@ fn drop_unsuited(edit wardrobe: Rail) -> List<Fall> {
 
 // Clothes fall last, so that a hanger that the player left dressed neither breeds nor tangles.
 pub fn pass(edit wardrobe: Rail, edit register: Register, edit rng: Rng) -> Night {
+  // Only hangers that were left bare and side by side breed, and their young take after them.
+  claim every birth in result.births { breeding.is_born_of_neighbors(birth, old wardrobe.places) }
+
+  claim only_suited_stay_up(old wardrobe, wardrobe)
+
+  // No hanger vanishes, and the only new ones are those whose births are reported.
+  claim every member: Hanger {
+    wardrobe.has(member)
+      == ((old wardrobe).has(member) or any birth in result.births { birth.young == member })
+  }
+
   births = breeding.breed(edit wardrobe, edit register, edit rng)
   clumps = tangling.tangle(edit wardrobe, edit rng)
   falls = drop_unsuited(edit wardrobe)

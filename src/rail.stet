@@ -30,7 +30,22 @@ pub fn Place.has_hanger(self, word: Str) -> Bool {
 // The places run from left to right, with no gaps between them.
 pub data Rail { places: List<Place> }
 
-pub fn Rail.hangers(self) -> List<Hanger> { @places.flat_map(place => place.hangers()) }
+pub spec fn Place.has(self, member: Hanger) -> Bool {
+  match self {
+    :bare(only) | :dressed(only, _) => only == member
+    :clump(members) => members.has(member)
+  }
+}
+
+pub spec fn Rail.has(self, member: Hanger) -> Bool {
+  any place in @places { place.has(member) }
+}
+
+pub fn Rail.hangers(self) -> List<Hanger> {
+  claim every member: Hanger { result.has(member) == @has(member) }
+
+  @places.flat_map(place => place.hangers())
+}
 
 // Returns the place of the hanger with this name or initial.
 pub fn Rail.find(self, word: Str) -> Size? { @places.find_where(place => place.has_hanger(word)) }

@@ -25,6 +25,12 @@ fn percent_chance(left: Place, right: Place) -> Int {
 
 // Whether the place at `at` catches on the one before it tonight.
 fn snags(places: [Place], at: Size, edit rng: Rng) -> Bool {
+  claim if result {
+    0 < at < places.size
+      and places[at - 1] is not :dressed(_, _)
+      and places[at] is not :dressed(_, _)
+  }
+
   at > 0
     and is_crowded(places, at - 1)
     and is_crowded(places, at)
@@ -33,10 +39,32 @@ fn snags(places: [Place], at: Size, edit rng: Rng) -> Bool {
 
 // Returns the clumps that formed or grew.
 pub fn tangle(edit wardrobe: Rail, edit rng: Rng) -> List<List<Hanger>> {
+  // Every hanger keeps its position, and the dressed ones stay as they are.
+  claim wardrobe.hangers() == (old wardrobe).hangers()
+  claim every member: Hanger { wardrobe.has(member) == (old wardrobe).has(member) }
+  claim every place: Place {
+    if place is :dressed(_, _) {
+      wardrobe.places.has(place) == (old wardrobe.places).has(place)
+    }
+  }
+
   var places = List<Place>()
   for at, place in wardrobe.places {
+    invariant places.flat_map(done => done.hangers())
+      == wardrobe.places[..at].flat_map(done => done.hangers())
+    invariant every other: Place {
+      if other is :dressed(_, _) { places.has(other) == wardrobe.places[..at].has(other) }
+    }
+
+    invariant if places.last() is some(:dressed(_, _)) {
+      at > 0 and wardrobe.places[at - 1] is :dressed(_, _)
+    }
+
+    spec so_far = places
+    prove wardrobe.places[..at + 1] == wardrobe.places[..at] + [place]
     if snags(wardrobe.places, at, edit rng) {
       caught = places.pop() else panic("the first place has nothing to snag")
+      prove so_far == places + [caught] and caught is not :dressed(_, _)
       places.push(:clump(caught.hangers() + place.hangers()))
     } else {
       places.push(place)
