@@ -52,6 +52,8 @@ pub fn tangle(edit wardrobe: Rail, edit rng: Rng) -> List<List<Hanger>> {
   for at, place in wardrobe.places {
     invariant places.flat_map(done => done.hangers())
       == wardrobe.places[..at].flat_map(done => done.hangers())
+
+    // A snag only ever replaces empty places, so the dressed ones are all carried over.
     invariant every other: Place {
       if other is :dressed(_, _) { places.has(other) == wardrobe.places[..at].has(other) }
     }
