@@ -6,6 +6,7 @@ import ./garment { Garment }
 import ./hanger { Hanger }
 import ./night { Fall }
 import ./prose
+import ./rail
 import ./view
 
 pub fn name_list(members: [Hanger]) -> Text { prose.list(members.map(member => "{member.name()}")) }
@@ -41,6 +42,10 @@ fn events(week: Week) -> List<Text> {
     told.push("For want of hangers, the {view.garment_list(week.never_hung)} lay on a chair.")
   }
 
+  if week.herd.size == rail.capacity {
+    told.push("The rail is full. Nothing more can be born until you give some hangers away.")
+  }
+
   if told.is_empty() {
     told.push("Nothing has moved. They may know that you're watching.")
   }
@@ -73,7 +78,10 @@ pub fn forecast(week: Int) -> Text {
   if Garment.all.filter(item => item.arrives > week).min_by(item => item.arrives) is some(next) {
     news.push("In week {next.arrives} comes the {next.name}, which needs {needs(next)}.")
   } else {
-    news.push("The wedding is in a week. Close the door when you dare.")
+    news.push(
+      "The wedding is in a week. Hang the gown yourself, since habit won't turn "
+        + `another garment off its hanger. Type "clothes" to see who suits it.`
+    )
   }
 
   prose.wrap(news.join(" "))

@@ -20,6 +20,15 @@ test "a week's report tells of births, clumps, falls and unhung clothes" {
   ]
 }
 
+test "the report explains why a full rail has stopped breeding" {
+  herd = List.filled(each(25, 26), named(0).shape)
+  still = Night { births: [], clumps: [], falls: [] }
+  news = events(Week { night: still, stayed_up: [], never_hung: [], herd })
+  expect news[0].starts_with(
+    if herd.size == 26 { "The rail is full." } else { "Nothing has moved." }
+  )
+}
+
 fn told(item: Garment) -> Text {
   tell_fall(night.fall_from(:dressed(named(0), item)) else panic("it should fall"))
 }

@@ -36,11 +36,7 @@ fn obey(edit state: Game, order: Command) -> Reply {
       state.perform(chore)
       Reply { text: confirm(chore, earlier, state) }
     }
-    :close => {
-      state.end_week()
-      sequel = if state.is_over() { report.ending(state) } else { open_door(state) }
-      Reply { text: "{report.weekly(state)}\n\n{sequel}", is_last: state.is_over() }
-    }
+    :close => close_door(edit state)
     :look => Reply { text: open_door(state) }
     :clothes => Reply { text: view.clothes(state) }
     :drift => Reply { text: drift.chart(state) }
@@ -48,6 +44,27 @@ fn obey(edit state: Game, order: Command) -> Reply {
     :help => Reply { text: manual.help() }
     :quit => Reply { text: "You walk away. Behind you, something jingles.", is_last: true }
   }
+}
+
+fn close_door(edit state: Game) -> Reply {
+  // The week would hang the laundry anyway, but the player needs to hear where it went.
+  laundry = state.basket()
+  state.perform(:hang_laundry)
+  var pages = List<Text>(), hung = List<Text>()
+  for place in state.rail.places {
+    if place is :dressed(holder, worn) and laundry.has(worn) {
+      hung.push("the {worn.name} on {holder.name()}")
+    }
+  }
+
+  if not hung.is_empty() {
+    pages.push(prose.wrap("Out of habit, you hang {prose.list(hung)}."))
+  }
+
+  state.end_week()
+  pages.push(report.weekly(state))
+  pages.push(if state.is_over() { report.ending(state) } else { open_door(state) })
+  Reply { text: pages.join("\n\n"), is_last: state.is_over() }
 }
 
 // Says what a chore did, by comparing the game before and after it.

@@ -19,6 +19,12 @@ test "a line that's refused says why" {
   expect reply_after(["give \u{1b}[2J"]) == "The wardrobe only understands plain letters."
 }
 
+test "closing the door says where the last of the laundry went" {
+  expect reply_after(["hang", "unhang kilt", "close"])
+    .starts_with("Out of habit, you hang the kilt on Mabel.\n")
+  expect reply_after(["hang", "close"]).starts_with("--- Week 1, in the dark ---\n")
+}
+
 test "the sixteenth close ends the game" {
   var state = Game.new(1)
   for week in 1..=16 {
