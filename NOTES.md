@@ -19,3 +19,22 @@
 6. A command that's refused changes nothing.
 7. If I always use the best hangers for clothes, the herd tends to get worse. If I let the best
    ones breed, it tends to get better.
+
+## Other rules
+- A hanger suits a garment if its width is in the garment's range, and its stiffness and hook are at
+  least what the garment needs. Widths run from 30 to 50, and the other two from 1 to 20.
+- In the dark, hangers breed, then tangle, and then clothes fall. So a newborn can tangle at once,
+  but a hanger that drops its garment neither breeds nor tangles that week.
+- Each bare couple has an 80% chance of one young, which hangs between them. A hanger may breed with
+  both neighbors. Nothing is born once the rail holds 26.
+- Five or more empty hangers in a row, tangled or not, are a crowd. Neighbors in a crowd snag with a
+  chance of 15% plus 1% for each point of their two hooks.
+- `hang` and `close` hang the basket by habit: the heaviest garment first, on the strongest bare
+  hanger that suits it and has no ribbon. What nothing suits then takes the strongest that's left.
+- A garment that's hung by hand may go on any untangled hanger, even one with a ribbon.
+- A garment goes back to the basket if it falls, if another takes its hanger, or if its hanger is
+  kept or given away. Each one that stayed up has an even chance of being worn, and so going back.
+- Untangling a clump costs one of the week's pulls, and unused pulls are lost. Moving is free.
+- Each week scores 1 for each garment that stayed up, less 1 for each knit that was stretched. The
+  gown earns 30 more. Stretching does no lasting harm.
+- The end of input ends the game quietly. Giving away the last hanger doesn't end it.
