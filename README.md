@@ -37,6 +37,7 @@ While the door is closed:
 
 While it's open:
 - Giving a hanger away removes its whole clump, and leaves the rest of the rail as it was.
+  Matching the name that you type to a hanger is only tested.
 - Hanging, keeping, moving, giving or untangling changes nothing if it's refused.
 
 ## What's only tested
@@ -44,6 +45,7 @@ While it's open:
 - That the other commands lose no hanger, that each garment is in just one place, and that no two
   hangers share an initial.
 - Which commands are refused, the three pulls a week, and the score.
+- The hanging by habit just before the door closes, and the wearing of clothes just after it opens.
 - Reading commands, and all that's printed.
 - The balance. Over 100 seeds, a script that only hangs the laundry nearly always ends with a worse
   herd, and never hangs the gown. One that pairs off its best hangers always improves the herd, and
