@@ -29,3 +29,13 @@ test "any couple may get the last room on the rail, and then breeding stops" {
     == ["A * B {clump} X Y", "A B {clump} X * Y", "A B {clump} X Y"]
   expect outcomes("A B {clump} X Y Z") == ["A B {clump} X Y Z"]
 }
+
+test "a couple has a young on four nights in five" {
+  var register = Register {}, rng = random.new(1), births = 0
+  for _ in 0..10_000 {
+    var wardrobe = rail_of("A B")
+    births += breed(edit wardrobe, edit register, edit rng).size
+  }
+
+  expect 7850 < births < 8150
+}

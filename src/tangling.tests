@@ -40,3 +40,14 @@ fn snags_in_a_thousand(hook: Grade) -> Int {
 test "curled hooks snag more often than open ones" {
   expect snags_in_a_thousand(20) > 2 * snags_in_a_thousand(1)
 }
+
+fn hooked(hook: Grade) -> Hanger { Hanger { number: 0, shape: Shape { ..sturdy, hook } } }
+
+test "the chance of a snag is 15%, plus the two hooks that touch" {
+  crowd: List<Place> = [:clump([hooked(1), hooked(7)]), :clump([hooked(18), hooked(2), hooked(3)])]
+  expect percent_chance(crowd[0], crowd[1]) == 40
+
+  var rng = random.new(1)
+  nights = List.filled_by(10_000, _ => snags(crowd, 1, edit rng))
+  expect 3850 < nights.count(did_snag => did_snag) < 4150
+}
