@@ -37,4 +37,7 @@
 - Untangling a clump costs one of the week's pulls, and unused pulls are lost. Moving is free.
 - Each week scores 1 for each garment that stayed up, less 1 for each knit that was stretched. The
   gown earns 30 more. Stretching does no lasting harm.
+- The final score earns one of five titles, which change at 95, 120, 140 and 165.
+- A report's drift is the change in the herd's average since the founders. One of less than 0.5
+  isn't mentioned.
 - The end of input ends the game quietly. Giving away the last hanger doesn't end it.

@@ -1,3 +1,5 @@
+import ./sketch { rail_of }
+
 const founder = Shape { width: 40, stiffness: 10, hook: 10 }
 const oddity = Shape { width: 41, stiffness: 2, hook: 13 }
 
@@ -17,4 +19,27 @@ test "a week of the chart has the averages, and a bar for the herd's strength" {
 test "an empty wardrobe has no averages" {
   expect summary([founder], []).starts_with("The herd is extinct.")
   expect chart_row("3", []) == ["3", "0"]
+}
+
+test "a drift is noticed from a half, and is put more strongly from 1.5 and from 4" {
+  expect Measure.width.describe(each(-0.49, 0.0, 0.49)) is none
+  expect Measure.width.describe(each(0.5, 1.49)) == "a little wider"
+  expect Measure.width.describe(each(1.5, 3.99)) == "wider"
+  expect Measure.width.describe(4.0) == "much wider"
+}
+
+test "the chart has a row for the founders, and one for each week's own herd" {
+  var state = Game.new(1)
+  for drawn in [rail_of("A:tee B:shirt", founder), rail_of("CDE", oddity), rail_of("")] {
+    game.replace_rail(edit state, drawn)
+    state.end_week()
+  }
+
+  expect chart(state).lines() == [
+    " Week  Herd  Width  Stiff  Hook  Stiff + hook",
+    "start    13   40.8    7.3   6.8  ##############",
+    "    1     2   40.0   10.0  10.0  ####################",
+    "    2     3   41.0    2.0  13.0  ###############",
+    "    3     0",
+  ]
 }

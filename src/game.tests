@@ -1,10 +1,12 @@
 import ./sketch { rail_of, sketch_of, sturdy }
 
+pub fn replace_rail(edit game: Game, drawn: Rail) { game.rail = drawn }
+
 // Returns a game in this week, with this rail.
 pub fn game_with(drawn: Rail, week: Int = 1) -> Game {
   var game = Game.new(1)
   while game.week() < week { game.end_week() }
-  game.rail = drawn
+  replace_rail(edit game, drawn)
   game
 }
 
