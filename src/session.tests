@@ -1,7 +1,14 @@
+import ./sketch { rail_of }
+
 fn reply_after(lines: [Str]) -> Text {
   var state = Game.new(1), text = ""
   for line in lines { text = respond(edit state, line).text }
   text
+}
+
+fn reply_on(drawing: Str, line: Str) -> Text {
+  var state = game.game_with(rail_of(drawing))
+  respond(edit state, line).text
 }
 
 test "a chore says what it did" {
@@ -11,11 +18,42 @@ test "a chore says what it did" {
   expect reply_after(["keep a b c d e f g h i j k l m", "hang"]).ends_with("No hanger is free.")
 }
 
+test "giving a tangled hanger away names its whole clump" {
+  expect reply_on("A BCD EF", "give clara")
+    .starts_with("You take Boris, Clara and Dennis to the charity shop. You have 2 pulls left.\n")
+}
+
+test "hanging tells only of what has moved, warns of a fall, and shows a basket that has changed" {
+  reply = reply_on("A:tee B:shirt", "hang flannel on b")
+  expect reply.starts_with("The flannel goes on Boris, who is too narrow. It will fall.\n A  B\n")
+  expect reply.ends_with("In the basket: blouse, shirt, cardigan, sweater and kilt.")
+  expect reply_on("A:tee B", "hang tee on b").starts_with("The tee goes on Boris.\n A  B\n")
+}
+
+test "a command that only looks prints its own page, and changes nothing" {
+  var state = Game.new(1)
+  state.end_week()
+  earlier = copy state
+  expect respond(edit state, "look") == Reply { text: "{view.look(earlier)}\n{report.forecast(2)}" }
+  expect respond(edit state, "clothes") == Reply { text: view.clothes(earlier) }
+  expect respond(edit state, "drift") == Reply { text: drift.chart(earlier) }
+  expect respond(edit state, "rules") == Reply { text: manual.rules() }
+  expect respond(edit state, "help") == Reply { text: manual.help() }
+  expect state.rail == earlier.rail and state.history == earlier.history and state.pulls_left == 3
+}
+
 test "a line that's refused says why" {
   expect reply_after(["give z"]) == `No hanger answers to "z".`
   expect reply_after(["give a b", "give c d"]) == "You have only 1 pull left this week."
   expect reply_after(["hang gown on a"]) == "The gown doesn't arrive until week 16."
   expect reply_after(["move a"]) == "Put it like this: move H... before|after H"
+  expect reply_after(["give a b c", "give d"]) == "You have no pulls left this week."
+  expect reply_after(["unhang tee"]) == "The tee isn't on the rail."
+  expect reply_after(["unhang sock"]) == `You own no "sock". Type "clothes" for the list.`
+  expect reply_on("A BC", "hang tee on c") == "That hanger is in a clump. Untangle it first."
+  expect reply_on("A BC", "untangle a") == "That hanger isn't tangled."
+  expect reply_on("A BC", "move b after c")
+    == "A hanger can't move next to itself, or its own clump."
   expect reply_after(["give \u{1b}[2J"]) == "The wardrobe only understands plain letters."
 }
 

@@ -1,3 +1,4 @@
+import ./shape { Shape }
 import ./sketch { rail_of }
 
 test "the picture and the roster show garments, ribbons, clumps and tonight's outlook" {
@@ -34,4 +35,47 @@ test "a garment is in the basket, on a hanger or still to come" {
   expect clothes(state).ends_with("gown             41-44    15+   15+  week 16   none yet")
   expect look(state).starts_with("Week 1 of 16 | 13 of 26 hangers | 3 pulls left | score 0\n")
   expect look(state).ends_with("In the basket: blouse, shirt, flannel, cardigan, sweater and kilt.")
+}
+
+test "the list of clothes names every hanger that suits each one, in alphabetical order" {
+  oak = rail_of("Z B:shirt", Shape { width: 43, stiffness: 15, hook: 13 })
+  state = game.game_with(Rail { places: oak.places + rail_of("F:tee CED A").places }, week: 4)
+  expect clothes(state) == """
+    Garment          Width  Stiff  Hook  Where      Suited by
+    tee              34-44     3+    3+  on Fergus  ABCDEFZ
+    blouse           36-41     4+    5+  basket     ACDEF
+    shirt            40-46     6+    6+  on Boris   ABCDEFZ
+    flannel          41-47     7+    7+  basket     BZ
+    cardigan (knit)  35-40     6+    8+  basket     ACDEF
+    sweater (knit)   37-41     8+    7+  basket     ACDEF
+    kilt             34-46     9+    9+  basket     ABCDEFZ
+    blazer           42-47    11+   10+  basket     BZ
+    raincoat         40-48    10+   12+  week 7     BZ
+    pullover (knit)  38-42    12+   12+  week 10    none yet
+    overcoat         43-49    13+   13+  week 13    BZ
+    gown             41-44    15+   15+  week 16    none yet
+    """
+}
+
+test "the roster gives each measure in its own column, and says why a garment will fall" {
+  wardrobe =
+    rail_of("A:blouse B:overcoat C:blazer D:kilt", Shape { width: 42, stiffness: 9, hook: 4 })
+  expect roster(wardrobe).trim_end() == """
+    Hanger  Width  Stiff  Hook
+    Agnes      42      9     4  blouse, WILL FALL: too wide
+    Boris      42      9     4  overcoat, WILL FALL: too narrow
+    Clara      42      9     4  blazer, WILL FALL: too limp
+    Dennis     42      9     4  kilt, WILL FALL: too open in the hook
+    """
+}
+
+test "a couple may breed while the rail has room for one more" {
+  expect outlook(rail_of("A B C:tee DEFGHIJKLMNOPQRSTUVWXY"), each(0, 1)) == ["may breed"]
+}
+
+test "the status line follows the week, the herd, the pulls and the score" {
+  var state = game.game_with(rail_of("A:tee B:shirt C:kilt D:blouse EF"))
+  state.end_week()
+  state.perform(:give(["a", "e"]))
+  expect look(state).starts_with("Week 2 of 16 | 3 of 26 hangers | 1 pull left | score 4\n")
 }
