@@ -31,6 +31,7 @@
   chance of 15% plus 1% for each point of their two hooks.
 - `hang` and `close` hang the basket by habit: the heaviest garment first, on the strongest bare
   hanger that suits it and has no ribbon. What nothing suits then takes the strongest that's left.
+- `keep` and `release` on a tangled hanger tie or untie the ribbons of its whole clump.
 - A garment that's hung by hand may go on any untangled hanger, even one with a ribbon.
 - A garment goes back to the basket if it falls, if another takes its hanger, or if its hanger is
   kept or given away. Each one that stayed up has an even chance of being worn, and so going back.

@@ -1,4 +1,4 @@
-import ./sketch { rail_of, sketch_of, sturdy }
+import ./sketch { initials_of, rail_of, sketch_of, sturdy }
 
 pub fn replace_rail(edit game: Game, drawn: Rail) { game.rail = drawn }
 
@@ -86,4 +86,32 @@ test "a kept hanger stays bare until it's released" {
   game.perform(:release(["a"]))
   game.perform(:hang_laundry)
   expect sketch_of(game.rail) == "A:kilt"
+}
+
+fn ribbons_in(game: Game) -> Text {
+  initials_of(game.rail.hangers().filter(member => member.has_ribbon))
+}
+
+test "keeping a tangled hanger ties ribbons on its whole clump, which outlast the tangle" {
+  var game = game_with(rail_of("A BCD EF"))
+  game.perform(:keep(["c", "e"]))
+  expect ribbons_in(game) == "BCDEF"
+  game.perform(:release(["f"]))
+  expect ribbons_in(game) == "BCD"
+  game.perform(:untangle("c"))
+  game.perform(:hang_laundry)
+  expect sketch_of(game.rail) == "A:kilt B C D EF"
+}
+
+test "each garment that stayed up has an even chance of being worn" {
+  var outcomes = Map<Text, Int>()
+  for seed in 0..2000 {
+    var game = Game.new(seed)
+    replace_rail(edit game, rail_of("A:tee B:shirt"))
+    game.end_week()
+    outcomes.increment(sketch_of(game.rail))
+  }
+
+  expect outcomes.keys().sorted() == ["A B", "A B:shirt", "A:tee B", "A:tee B:shirt"]
+  expect outcomes.values().all(count => 440 < count < 560)
 }
