@@ -74,6 +74,8 @@ pub fn breed(edit wardrobe: Rail, edit register: Register, edit rng: Rng) -> Lis
       == ((old wardrobe).has(member) or any birth in result { birth.young == member })
   }
 
+  claim wardrobe.clumps() == (old wardrobe).clumps()
+
   cradles = conceive(wardrobe, edit register, edit rng)
   var places = List<Place>(), births = List<Birth>()
   for at, place in wardrobe.places {

@@ -25,6 +25,7 @@ pub type Flaw = too_wide | too_narrow | too_limp | hook_too_open
 // Returns the first reason why a hanger of this shape won't hold the garment, if there's any.
 pub fn Garment.flaw_in(self, shape: Shape) -> Flaw? {
   claim (result is none) == suits(shape, self)
+  claim if result is some(flaw) { has_flaw(shape, self, flaw) }
 
   if shape.width > @widest { return :too_wide }
   if shape.width < @narrowest { return :too_narrow }
@@ -37,6 +38,15 @@ pub spec fn suits(shape: Shape, garment: Garment) -> Bool {
   garment.narrowest <= shape.width <= garment.widest
     and shape.stiffness >= garment.stiffness
     and shape.hook >= garment.hook
+}
+
+pub spec fn has_flaw(shape: Shape, garment: Garment, flaw: Flaw) -> Bool {
+  match flaw {
+    :too_wide => shape.width > garment.widest
+    :too_narrow => shape.width < garment.narrowest
+    :too_limp => shape.stiffness < garment.stiffness
+    :hook_too_open => shape.hook < garment.hook
+  }
 }
 
 pub fn Garment.is_stretched_by(self, flaw: Flaw) -> Bool { @is_knit() and flaw is :too_wide }

@@ -26,9 +26,19 @@ pub spec fn only_suited_stay_up(dusk: Rail, dawn: Rail) -> Bool {
   }
 }
 
+// A fall is reported exactly when a garment has left its hanger, and it blames a real flaw.
+pub spec fn are_the_falls(falls: [Fall], dusk: Rail, dawn: Rail) -> Bool {
+  (every holder: Hanger, item: Garment {
+    (any fall in falls { fall.hanger == holder and fall.garment == item })
+      == (dusk.places.has(:dressed(holder, item)) and not dawn.places.has(:dressed(holder, item)))
+  }) and every fall in falls { garment.has_flaw(fall.hanger.shape, fall.garment, fall.flaw) }
+}
+
 fn drop_unsuited(edit wardrobe: Rail) -> List<Fall> {
   claim every member: Hanger { wardrobe.has(member) == (old wardrobe).has(member) }
   claim only_suited_stay_up(old wardrobe, wardrobe)
+  claim are_the_falls(result, old wardrobe, wardrobe)
+  claim wardrobe.clumps() == (old wardrobe).clumps()
 
   falls = wardrobe.places.filter_map(place => fall_from(place))
   for edit place in wardrobe.places {
@@ -50,6 +60,12 @@ pub fn pass(edit wardrobe: Rail, edit register: Register, edit rng: Rng) -> Nigh
     wardrobe.has(member)
       == ((old wardrobe).has(member) or any birth in result.births { birth.young == member })
   }
+
+  // The falls and clumps that are reported are the ones that happened.
+  claim are_the_falls(result.falls, old wardrobe, wardrobe)
+  claim result.clumps == tangling.new_clumps(old wardrobe, wardrobe)
+
+  claim tangling.clumps_hold(old wardrobe, wardrobe)
 
   births = breeding.breed(edit wardrobe, edit register, edit rng)
   clumps = tangling.tangle(edit wardrobe, edit rng)

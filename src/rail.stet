@@ -7,7 +7,16 @@ pub const capacity = hanger.alphabet_size
 // A clump fills a single place on the rail, so nothing can move or remove just a part of it.
 pub type Place = bare(Hanger) | dressed(Hanger, Garment) | clump(List<Hanger>)
 
+pub spec fn Place.members(self) -> List<Hanger> {
+  match self {
+    :bare(only) | :dressed(only, _) => [only]
+    :clump(members) => members
+  }
+}
+
 pub fn Place.hangers(self) -> List<Hanger> {
+  claim result == @members()
+
   match self {
     :bare(only) | :dressed(only, _) => [only]
     :clump(members) => members
@@ -40,6 +49,12 @@ pub spec fn Place.has(self, member: Hanger) -> Bool {
 pub spec fn Rail.has(self, member: Hanger) -> Bool {
   any place in @places { place.has(member) }
 }
+
+pub spec fn Place.tangled(self) -> List<Hanger>? {
+  if self is :clump(members) { members } else { none }
+}
+
+pub spec fn Rail.clumps(self) -> [List<Hanger>] { @places.filter_map(place => place.tangled()) }
 
 pub fn Rail.hangers(self) -> List<Hanger> {
   claim every member: Hanger { result.has(member) == @has(member) }

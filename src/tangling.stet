@@ -37,6 +37,23 @@ fn snags(places: [Place], at: Size, edit rng: Rng) -> Bool {
     and rng.below(100) < percent_chance(places[at - 1], places[at])
 }
 
+pub spec fn new_clumps(dusk: Rail, dawn: Rail) -> [List<Hanger>] {
+  dawn.clumps().filter(clump => not dusk.clumps().has(clump))
+}
+
+spec fn is_within(clump: [Hanger], place: Place) -> Bool {
+  place is :clump(members) and every member in clump { members.has(member) }
+}
+
+// A clump may grow, but it never comes apart.
+pub spec fn clumps_hold(dusk: Rail, dawn: Rail) -> Bool {
+  every clump in dusk.clumps() {
+    any later in dawn.clumps() {
+      every member in clump { later.has(member) }
+    }
+  }
+}
+
 // Returns the clumps that formed or grew.
 pub fn tangle(edit wardrobe: Rail, edit rng: Rng) -> List<List<Hanger>> {
   // Every hanger keeps its position, and the dressed ones stay as they are.
@@ -47,6 +64,9 @@ pub fn tangle(edit wardrobe: Rail, edit rng: Rng) -> List<List<Hanger>> {
       wardrobe.places.has(place) == (old wardrobe.places).has(place)
     }
   }
+
+  claim result == new_clumps(old wardrobe, wardrobe)
+  claim clumps_hold(old wardrobe, wardrobe)
 
   var places = List<Place>()
   for at, place in wardrobe.places {
@@ -62,6 +82,13 @@ pub fn tangle(edit wardrobe: Rail, edit rng: Rng) -> List<List<Hanger>> {
       at > 0 and wardrobe.places[at - 1] is :dressed(_, _)
     }
 
+    invariant every done in places { done is :clump(_) or wardrobe.places.has(done) }
+    invariant every earlier in wardrobe.places[..at] {
+      if earlier is :clump(clump) {
+        any done in places { is_within(clump, done) }
+      }
+    }
+
     spec so_far = places
     prove wardrobe.places[..at + 1] == wardrobe.places[..at] + [place]
     if snags(wardrobe.places, at, edit rng) {
@@ -74,6 +101,19 @@ pub fn tangle(edit wardrobe: Rail, edit rng: Rng) -> List<List<Hanger>> {
   }
 
   grown = places.filter(place => not wardrobe.places.has(place)).map(place => place.hangers())
+  proof changed_places_are_new_clumps(wardrobe, places)
   wardrobe.places = places
   grown
+}
+
+proof fn changed_places_are_new_clumps(dusk: Rail, places: [Place]) {
+  require every place in places { place is :clump(_) or dusk.places.has(place) }
+  claim places.filter(place => not dusk.places.has(place)).map(place => place.members())
+    == places.filter_map(place => place.tangled()).filter(clump => not dusk.clumps().has(clump))
+
+  if places.last() is some(last) {
+    changed_places_are_new_clumps(dusk, places[..places.size - 1])
+    prove places == places[..places.size - 1] + [last]
+    prove if last is :clump(clump) { dusk.places.has(last) == dusk.clumps().has(clump) }
+  }
 }
