@@ -30,6 +30,9 @@ pub fn Game.perform(edit self, chore: Chore) {
       == (old @rail.places).filter(place => not names.any(name => place.has_hanger(name)))
   }
 
+  // Every other chore leaves the same hangers on the rail, with the same names and shapes.
+  claim chore is :give(_) or is_permutation(@rail.census(), (old @rail).census())
+
   match chore {
     :hang_laundry => habit.hang_up(edit @rail, @basket())
     :hang(item, name) => @hang(item, @locate(name))

@@ -21,6 +21,8 @@ fn best_free(wardrobe: Rail, will_do: fn(Shape) -> Bool) -> Size? {
 // The heaviest garment chooses first. Those that nothing suits make do with what's left at the end,
 // so that they never take a hanger that would have kept another garment up.
 pub fn hang_up(edit wardrobe: Rail, basket: [Garment]) {
+  claim wardrobe.census() == (old wardrobe).census()
+
   var unsuited = List<Garment>()
   for item in basket.sorted_by(item => -(item.stiffness + item.hook)) {
     match best_free(wardrobe, build => item.flaw_in(build) is none) {

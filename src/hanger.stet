@@ -18,6 +18,9 @@ const names: List<Text> = roll_call.words().map(name => "{name}")
 // `number` says which name it has. The player ties a ribbon on a hanger to keep it for breeding.
 pub data Hanger { number: Size, shape: Shape, has_ribbon: Bool = false }
 
+// What stays the same all through a hanger's life: its name and its shape.
+pub spec fn Hanger.identity(self) -> Hanger { Hanger { number: @number, shape: @shape } }
+
 pub fn Hanger.name(self) -> Str { names[@number % names.size] }
 
 pub fn Hanger.initial(self) -> Str { @name()[..1] }

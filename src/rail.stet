@@ -56,6 +56,13 @@ pub spec fn Place.tangled(self) -> List<Hanger>? {
 
 pub spec fn Rail.clumps(self) -> [List<Hanger>] { @places.filter_map(place => place.tangled()) }
 
+pub spec fn Place.census(self) -> List<Hanger> { @members().map(member => member.identity()) }
+
+// The name and shape of each hanger, from left to right.
+pub spec fn census_of(places: [Place]) -> [Hanger] { places.flat_map(place => place.census()) }
+
+pub spec fn Rail.census(self) -> [Hanger] { census_of(@places) }
+
 pub fn Rail.hangers(self) -> List<Hanger> {
   claim every member: Hanger { result.has(member) == @has(member) }
 
@@ -68,6 +75,8 @@ pub fn Rail.find(self, word: Str) -> Size? { @places.find_where(place => place.h
 pub fn Rail.holds(self, wanted: Garment) -> Bool { @places.any(place => place.garment() == wanted) }
 
 pub fn Rail.unhang(edit self, unwanted: Garment) {
+  claim @census() == (old self).census()
+
   for edit place in @places {
     if place is :dressed(holder, worn) and worn == unwanted { place = :bare(holder) }
   }
@@ -76,6 +85,7 @@ pub fn Rail.unhang(edit self, unwanted: Garment) {
 // The garment leaves any hanger that it was on, and replaces any garment that's on this one.
 pub fn Rail.hang(edit self, item: Garment, at: Size) {
   require at < @places.size and @places[at] is not :clump(_)
+  claim @census() == (old self).census()
 
   holder = @places[at].hangers()[0]
   @unhang(item)
@@ -84,13 +94,21 @@ pub fn Rail.hang(edit self, item: Garment, at: Size) {
 
 // A ribbon keeps a hanger for breeding, so any garment comes off it.
 pub fn Rail.tie_ribbon(edit self, at: Size) {
+  claim @census() == (old self).census()
+
   if @places[at].garment() is some(worn) { @unhang(worn) }
   @places[at].set_ribbons(true)
 }
 
-pub fn Rail.untie_ribbon(edit self, at: Size) { @places[at].set_ribbons(false) }
+pub fn Rail.untie_ribbon(edit self, at: Size) {
+  claim @census() == (old self).census()
+
+  @places[at].set_ribbons(false)
+}
 
 fn Place.set_ribbons(edit self, has_ribbon: Bool) {
+  claim @census() == (old self).census()
+
   match edit self {
     :bare(only) | :dressed(only, _) => only.has_ribbon = has_ribbon
     :clump(members) => for edit member in members { member.has_ribbon = has_ribbon }
@@ -104,6 +122,7 @@ pub fn Rail.pull(edit self, names: [Text]) {
 
 pub fn Rail.untangle(edit self, at: Size) {
   require at < @places.size and @places[at] is :clump(_)
+  claim @census() == (old self).census()
 
   freed = @places[at].hangers().map(member => Place.bare(member))
   @places = @places[..at] + freed + @places[at + 1..]
@@ -123,6 +142,11 @@ pub fn Rail.move(edit self, from: Size, side: Side, anchor: Size) {
 
 // Moves several places next to another, in the order given.
 pub fn Rail.line_up(edit self, chosen: [Size], side: Side, anchor: Size) {
+  claim is_permutation(@places, old @places)
+  claim is_permutation(@census(), (old self).census()) by {
+    reordering_keeps_census(@places, old @places)
+  }
+
   var neighbor = copy @places[anchor]
   for turn, mover in chosen.map(at => @places[at]) {
     @move(@position_of(mover), if turn == 0 { side } else { :after }, @position_of(neighbor))
@@ -132,4 +156,21 @@ pub fn Rail.line_up(edit self, chosen: [Size], side: Side, anchor: Size) {
 
 fn Rail.position_of(self, place: Place) -> Size {
   @places.find(place) else panic("a move keeps every place on the rail")
+}
+
+proof fn count_by_places(places: [Place], member: Hanger) {
+  claim census_of(places).count_of(member) == places.sum(place => place.census().count_of(member))
+}
+
+proof fn reordering_keeps_census(now: [Place], was: [Place]) {
+  require is_permutation(now, was)
+  claim is_permutation(census_of(now), census_of(was))
+
+  prove every member: Hanger {
+    census_of(now).count_of(member) == census_of(was).count_of(member)
+  } by {
+    count_by_places(now, member)
+    count_by_places(was, member)
+    permutation_sum(now, was, place => place.census().count_of(member))
+  }
 }
