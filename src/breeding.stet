@@ -3,6 +3,7 @@ import random { Rng }
 import ./hanger { Hanger, Register }
 import ./rail { Place, Rail }
 import ./shape
+import ./garment { Garment }
 
 const percent_chance = 80
 
@@ -75,6 +76,7 @@ pub fn breed(edit wardrobe: Rail, edit register: Register, edit rng: Rng) -> Lis
   }
 
   claim wardrobe.clumps() == (old wardrobe).clumps()
+  claim every item: Garment { wardrobe.times_hung(item) == (old wardrobe).times_hung(item) }
 
   cradles = conceive(wardrobe, edit register, edit rng)
   var places = List<Place>(), births = List<Birth>()

@@ -30,6 +30,10 @@ pub type Game {
   register: Register,
   rng: Rng,
 }
+  // A garment hangs in one place at most, and in none before it has arrived.
+  claim every item: Garment {
+    @rail.times_hung(item) <= if item.arrives <= @history.size + 1 { 1 } else { 0 }
+  }
 
 // Each of the first garments has a hanger that suits it, and the spares are poor things.
 fn draw_founders(edit rng: Rng) -> List<Shape> {
@@ -66,6 +70,11 @@ pub fn Game.is_over(self) -> Bool { @week() > last_week }
 
 // The basket is whatever isn't on the rail, so a garment has nowhere to get lost.
 pub fn Game.basket(self) -> List<Garment> {
+  // Each garment that has arrived is in just one place: the basket, or one hanger.
+  claim every item: Garment {
+    result.count_of(item) + @rail.times_hung(item) == if item.arrives <= @week() { 1 } else { 0 }
+  }
+
   owned_in(@week()).filter(item => not @rail.holds(item))
 }
 

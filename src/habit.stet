@@ -18,13 +18,24 @@ fn best_free(wardrobe: Rail, will_do: fn(Shape) -> Bool) -> Size? {
   best
 }
 
+// Only what's in the basket is newly hung, and nothing is hung twice.
+pub spec fn hangs_only_from(basket: [Garment], was: Rail, now: Rail) -> Bool {
+  every item: Garment {
+    now.times_hung(item) <= max(was.times_hung(item), Int(basket.has(item)))
+  }
+}
+
 // The heaviest garment chooses first. Those that nothing suits make do with what's left at the end,
 // so that they never take a hanger that would have kept another garment up.
 pub fn hang_up(edit wardrobe: Rail, basket: [Garment]) {
   claim wardrobe.census() == (old wardrobe).census()
+  claim hangs_only_from(basket, old wardrobe, wardrobe)
 
   var unsuited = List<Garment>()
   for item in basket.sorted_by(item => -(item.stiffness + item.hook)) {
+    invariant hangs_only_from(basket, old wardrobe, wardrobe)
+    invariant every waiting in unsuited { basket.has(waiting) }
+
     match best_free(wardrobe, build => item.flaw_in(build) is none) {
       some(at) => wardrobe.hang(item, at)
       none => unsuited.push(item)
@@ -32,6 +43,8 @@ pub fn hang_up(edit wardrobe: Rail, basket: [Garment]) {
   }
 
   for item in unsuited {
+    invariant hangs_only_from(basket, old wardrobe, wardrobe)
+
     if best_free(wardrobe, _ => true) is some(at) { wardrobe.hang(item, at) }
   }
 }

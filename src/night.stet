@@ -34,15 +34,30 @@ pub spec fn are_the_falls(falls: [Fall], dusk: Rail, dawn: Rail) -> Bool {
   }) and every fall in falls { garment.has_flaw(fall.hanger.shape, fall.garment, fall.flaw) }
 }
 
+// Each garment that was hanging either still hangs, or is reported once as fallen.
+spec fn loses_no_garment(falls: [Fall], dusk: Rail, dawn: Rail) -> Bool {
+  every item: Garment {
+    dawn.times_hung(item) + falls.count(fall => fall.garment == item) == dusk.times_hung(item)
+  }
+}
+
 fn drop_unsuited(edit wardrobe: Rail) -> List<Fall> {
   claim every member: Hanger { wardrobe.has(member) == (old wardrobe).has(member) }
   claim only_suited_stay_up(old wardrobe, wardrobe)
   claim are_the_falls(result, old wardrobe, wardrobe)
+  claim loses_no_garment(result, old wardrobe, wardrobe)
   claim wardrobe.clumps() == (old wardrobe).clumps()
 
   falls = wardrobe.places.filter_map(place => fall_from(place))
   for edit place in wardrobe.places {
     if fall_from(place) is some(fall) { place = :bare(fall.hanger) }
+  }
+
+  prove every item: Garment {
+    wardrobe.times_hung(item) + falls.count(fall => fall.garment == item)
+      == (old wardrobe).times_hung(item)
+  } by {
+    hangs_or_falls(old wardrobe.places, wardrobe.places, item)
   }
 
   falls
@@ -63,7 +78,8 @@ pub fn pass(edit wardrobe: Rail, edit register: Register, edit rng: Rng) -> Nigh
 
   // The falls and clumps that are reported are the ones that happened.
   claim are_the_falls(result.falls, old wardrobe, wardrobe)
-  claim result.clumps == tangling.new_clumps(old wardrobe, wardrobe)
+  claim loses_no_garment(result.falls, old wardrobe, wardrobe)
+  claim result.clumps == tangling.new_clumps((old wardrobe).clumps(), wardrobe.clumps())
 
   claim tangling.clumps_hold(old wardrobe, wardrobe)
 
@@ -71,4 +87,19 @@ pub fn pass(edit wardrobe: Rail, edit register: Register, edit rng: Rng) -> Nigh
   clumps = tangling.tangle(edit wardrobe, edit rng)
   falls = drop_unsuited(edit wardrobe)
   Night { births, clumps, falls }
+}
+
+proof fn hangs_or_falls(dusk: [Place], dawn: [Place], item: Garment) {
+  require dusk.size == dawn.size
+  require every at, place in dusk {
+    dawn[at] == if fall_from(place) is some(fall) { Place.bare(fall.hanger) } else { place }
+  }
+
+  claim rail.times_hung(dawn, item)
+      + dusk.filter_map(place => fall_from(place)).count(fall => fall.garment == item)
+    == rail.times_hung(dusk, item)
+
+  if dusk.size > 0 {
+    hangs_or_falls(dusk[..dusk.size - 1], dawn[..dawn.size - 1], item)
+  }
 }

@@ -63,6 +63,12 @@ pub spec fn census_of(places: [Place]) -> [Hanger] { places.flat_map(place => pl
 
 pub spec fn Rail.census(self) -> [Hanger] { census_of(@places) }
 
+pub spec fn times_hung(places: [Place], item: Garment) -> Int {
+  places.count(place => place.garment() == item)
+}
+
+pub spec fn Rail.times_hung(self, item: Garment) -> Int { times_hung(@places, item) }
+
 pub fn Rail.hangers(self) -> List<Hanger> {
   claim every member: Hanger { result.has(member) == @has(member) }
 
@@ -72,10 +78,17 @@ pub fn Rail.hangers(self) -> List<Hanger> {
 // Returns the place of the hanger with this name or initial.
 pub fn Rail.find(self, word: Str) -> Size? { @places.find_where(place => place.has_hanger(word)) }
 
-pub fn Rail.holds(self, wanted: Garment) -> Bool { @places.any(place => place.garment() == wanted) }
+pub fn Rail.holds(self, wanted: Garment) -> Bool {
+  claim result == (@times_hung(wanted) > 0)
+
+  @places.any(place => place.garment() == wanted)
+}
 
 pub fn Rail.unhang(edit self, unwanted: Garment) {
   claim @census() == (old self).census()
+  claim every item: Garment {
+    @times_hung(item) == if item == unwanted { 0 } else { (old self).times_hung(item) }
+  }
 
   for edit place in @places {
     if place is :dressed(holder, worn) and worn == unwanted { place = :bare(holder) }
@@ -86,6 +99,10 @@ pub fn Rail.unhang(edit self, unwanted: Garment) {
 pub fn Rail.hang(edit self, item: Garment, at: Size) {
   require at < @places.size and @places[at] is not :clump(_)
   claim @census() == (old self).census()
+  claim @times_hung(item) == 1
+  claim every other: Garment {
+    other == item or @times_hung(other) <= (old self).times_hung(other)
+  }
 
   holder = @places[at].hangers()[0]
   @unhang(item)
@@ -95,6 +112,7 @@ pub fn Rail.hang(edit self, item: Garment, at: Size) {
 // A ribbon keeps a hanger for breeding, so any garment comes off it.
 pub fn Rail.tie_ribbon(edit self, at: Size) {
   claim @census() == (old self).census()
+  claim every item: Garment { @times_hung(item) <= (old self).times_hung(item) }
 
   if @places[at].garment() is some(worn) { @unhang(worn) }
   @places[at].set_ribbons(true)
@@ -102,12 +120,14 @@ pub fn Rail.tie_ribbon(edit self, at: Size) {
 
 pub fn Rail.untie_ribbon(edit self, at: Size) {
   claim @census() == (old self).census()
+  claim every item: Garment { @times_hung(item) == (old self).times_hung(item) }
 
   @places[at].set_ribbons(false)
 }
 
 fn Place.set_ribbons(edit self, has_ribbon: Bool) {
   claim @census() == (old self).census()
+  claim @garment() == (old self).garment()
 
   match edit self {
     :bare(only) | :dressed(only, _) => only.has_ribbon = has_ribbon
@@ -123,6 +143,7 @@ pub fn Rail.pull(edit self, names: [Text]) {
 pub fn Rail.untangle(edit self, at: Size) {
   require at < @places.size and @places[at] is :clump(_)
   claim @census() == (old self).census()
+  claim every item: Garment { @times_hung(item) == (old self).times_hung(item) }
 
   freed = @places[at].hangers().map(member => Place.bare(member))
   @places = @places[..at] + freed + @places[at + 1..]
@@ -143,6 +164,7 @@ pub fn Rail.move(edit self, from: Size, side: Side, anchor: Size) {
 // Moves several places next to another, in the order given.
 pub fn Rail.line_up(edit self, chosen: [Size], side: Side, anchor: Size) {
   claim is_permutation(@places, old @places)
+  claim every item: Garment { @times_hung(item) == (old self).times_hung(item) }
   claim is_permutation(@census(), (old self).census()) by {
     reordering_keeps_census(@places, old @places)
   }

@@ -2,6 +2,7 @@
 import random { Rng }
 import ./hanger { Hanger }
 import ./rail { Place, Rail }
+import ./garment { Garment }
 
 // This many empty hangers in a row are a crowd.
 pub const crowd_size = 5
@@ -37,8 +38,8 @@ fn snags(places: [Place], at: Size, edit rng: Rng) -> Bool {
     and rng.below(100) < percent_chance(places[at - 1], places[at])
 }
 
-pub spec fn new_clumps(dusk: Rail, dawn: Rail) -> [List<Hanger>] {
-  dawn.clumps().filter(clump => not dusk.clumps().has(clump))
+pub spec fn new_clumps(at_dusk: [List<Hanger>], at_dawn: [List<Hanger>]) -> [List<Hanger>] {
+  at_dawn.filter(clump => not at_dusk.has(clump))
 }
 
 spec fn is_within(clump: [Hanger], place: Place) -> Bool {
@@ -65,7 +66,8 @@ pub fn tangle(edit wardrobe: Rail, edit rng: Rng) -> List<List<Hanger>> {
     }
   }
 
-  claim result == new_clumps(old wardrobe, wardrobe)
+  claim every item: Garment { wardrobe.times_hung(item) == (old wardrobe).times_hung(item) }
+  claim result == new_clumps((old wardrobe).clumps(), wardrobe.clumps())
   claim clumps_hold(old wardrobe, wardrobe)
 
   var places = List<Place>()
@@ -76,6 +78,10 @@ pub fn tangle(edit wardrobe: Rail, edit rng: Rng) -> List<List<Hanger>> {
     // A snag only ever replaces empty places, so the dressed ones are all carried over.
     invariant every other: Place {
       if other is :dressed(_, _) { places.has(other) == wardrobe.places[..at].has(other) }
+    }
+
+    invariant every item: Garment {
+      rail.times_hung(places, item) == rail.times_hung(wardrobe.places[..at], item)
     }
 
     invariant if places.last() is some(:dressed(_, _)) {
