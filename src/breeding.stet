@@ -1,6 +1,6 @@
 // What bare neighbors get up to in the dark.
 import random { Rng }
-import ./hanger { Hanger, Register }
+import ./hanger { Hanger, Register, count_with_letter }
 import ./rail { Place, Rail }
 import ./shape
 import ./garment { Garment }
@@ -35,6 +35,10 @@ pub fn may_breed(wardrobe: Rail, at: Size) -> Bool {
   has_mate and wardrobe.hangers().size < rail.capacity
 }
 
+spec fn young_with_letter(cradles: [Birth?], letter: Int) -> Int {
+  cradles.count(cradle => cradle is some(birth) and birth.young.letter() == letter)
+}
+
 // Returns, for each place, any birth between it and the next. Couples take their turns in a random
 // order, so that neither end of the rail is favored when room is short.
 fn conceive(dusk: Rail, edit register: Register, edit rng: Rng) -> List<Birth?> {
@@ -43,12 +47,23 @@ fn conceive(dusk: Rail, edit register: Register, edit rng: Rng) -> List<Birth?> 
     if cradle is some(birth) { is_born_at(birth, dusk.places, at) }
   }
 
+  // Each young has an initial that nobody else has.
+  claim every letter: Int {
+    young_with_letter(result, letter)
+      <= if count_with_letter(dusk.census(), letter) == 0 { 1 } else { 0 }
+  }
+
   var turns = List.filled_by(dusk.places.size, at => Size(at))
   rng.shuffle(edit turns)
 
   var cradles: List<Birth?> = List.filled(dusk.places.size, none)
   var herd = dusk.hangers()
   for at in turns {
+    invariant every letter: Int {
+      young_with_letter(cradles, letter) + min(count_with_letter(dusk.census(), letter), 1)
+        <= min(count_with_letter(herd, letter), 1)
+    }
+
     (left, right) = couple_at(dusk.places, at) else continue
     if herd.size < rail.capacity and rng.below(100) < percent_chance {
       young = register.christen(shape.blend(left.shape, right.shape, edit rng), herd)
@@ -78,11 +93,25 @@ pub fn breed(edit wardrobe: Rail, edit register: Register, edit rng: Rng) -> Lis
   claim wardrobe.clumps() == (old wardrobe).clumps()
   claim every item: Garment { wardrobe.times_hung(item) == (old wardrobe).times_hung(item) }
 
+  claim if hanger.has_unique_initials((old wardrobe).census()) {
+    hanger.has_unique_initials(wardrobe.census())
+  }
+
   cradles = conceive(wardrobe, edit register, edit rng)
   var places = List<Place>(), births = List<Birth>()
   for at, place in wardrobe.places {
+    invariant every letter: Int {
+      count_with_letter(rail.census_of(places), letter)
+        == count_with_letter(rail.census_of(wardrobe.places[..at]), letter)
+          + young_with_letter(cradles[..at], letter)
+    }
+
+    prove wardrobe.places[..at + 1] == wardrobe.places[..at] + [place]
+    proof rail.count_one_more_place(wardrobe.places[..at], place)
+    proof rail.count_one_more_place(places, place)
     places.push(place)
     if cradles[at] is some(birth) {
+      proof rail.count_one_more_place(places, :bare(birth.young))
       places.push(:bare(birth.young))
       births.push(birth)
     }

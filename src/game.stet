@@ -30,6 +30,8 @@ pub type Game {
   register: Register,
   rng: Rng,
 }
+  // No two hangers share an initial.
+  claim hanger.has_unique_initials(@rail.census())
   // A garment hangs in one place at most, and in none before it has arrived.
   claim every item: Garment {
     @rail.times_hung(item) <= if item.arrives <= @history.size + 1 { 1 } else { 0 }
@@ -58,7 +60,13 @@ fn draw_founders(edit rng: Rng) -> List<Shape> {
 pub fn Game.new(seed: Int) -> Game {
   var rng = random.new(seed), register = Register {}, herd = List<Hanger>()
   founders = draw_founders(edit rng)
-  for founder in founders { herd.push(register.christen(founder, herd)) }
+  for at, founder in founders {
+    invariant herd.size == at and hanger.has_unique_initials(herd)
+
+    herd.push(register.christen(founder, herd))
+  }
+
+  proof rail.bare_row_keeps_initials(herd)
   Game { rail: Rail { places: herd.map(member => Place.bare(member)) }, founders, register, rng }
 }
 

@@ -15,17 +15,44 @@ const roll_call = """
 
 const names: List<Text> = roll_call.words().map(name => "{name}")
 
+// The build works this out, so that proofs can rely on it.
+const is_in_order: Bool = every at, name in names {
+  name.size > 0 and name[0] == 'A' + at % alphabet_size
+}
+
 // `number` says which name it has. The player ties a ribbon on a hanger to keep it for breeding.
 pub data Hanger { number: Size, shape: Shape, has_ribbon: Bool = false }
 
 // What stays the same all through a hanger's life: its name and its shape.
 pub spec fn Hanger.identity(self) -> Hanger { Hanger { number: @number, shape: @shape } }
 
-pub fn Hanger.name(self) -> Str { names[@number % names.size] }
+// Where its initial comes in the alphabet.
+pub spec fn Hanger.letter(self) -> Int { @number % alphabet_size }
 
-pub fn Hanger.initial(self) -> Str { @name()[..1] }
+pub spec fn count_with_letter(herd: [Hanger], letter: Int) -> Int {
+  herd.count(member => member.letter() == letter)
+}
+
+pub spec fn has_unique_initials(herd: [Hanger]) -> Bool {
+  every letter: Int { count_with_letter(herd, letter) <= 1 }
+}
+
+pub fn Hanger.name(self) -> Str {
+  claim result.size > 0 and result[0] == 'A' + @letter()
+
+  prove is_in_order
+  names[@number % names.size]
+}
+
+pub fn Hanger.initial(self) -> Str {
+  claim result.size == 1 and result[0] == 'A' + @letter()
+
+  @name()[..1]
+}
 
 pub fn Hanger.answers_to(self, word: Str) -> Bool {
+  claim if result { word.size > 0 and word[0].lower_ascii() == 'a' + @letter() }
+
   word.equals_no_case_ascii(@name()) or word.equals_no_case_ascii(@initial())
 }
 
@@ -33,7 +60,9 @@ pub fn Hanger.answers_to(self, word: Str) -> Bool {
 pub data Register { next: Size = 0 }
 
 pub fn Register.christen(edit self, shape: Shape, herd: [Hanger]) -> Hanger {
+  proved require herd.size < alphabet_size
   claim result.shape == shape
+  claim count_with_letter(herd, result.letter()) == 0
 
   for number in @next..@next + alphabet_size {
     young = Hanger { number, shape }
@@ -43,5 +72,27 @@ pub fn Register.christen(edit self, shape: Shape, herd: [Hanger]) -> Hanger {
     }
   }
 
+  // This is never reached: a herd that had taken every letter would have at least that many
+  // hangers.
+  prove false by { every_letter_takes_a_hanger(herd, @next) }
   panic("the rail holds no more hangers than there are letters")
+}
+
+spec fn is_taken(herd: [Hanger], number: Int) -> Bool {
+  any member in herd { member.letter() == number % alphabet_size }
+}
+
+proof fn every_letter_takes_a_hanger(herd: [Hanger], first: Size) {
+  require every number in first..first + alphabet_size { is_taken(herd, number) }
+
+  claim herd.size >= alphabet_size
+
+  spec numbers = range_list(first, first + alphabet_size)
+  spec letters = herd.map(member => member.letter())
+  prove numbers.all_distinct(number => number % alphabet_size)
+  prove every number in numbers { letters.has(number % alphabet_size) } by {
+    prove is_taken(herd, number)
+  }
+
+  pigeonhole(numbers, number => number % alphabet_size, letters)
 }

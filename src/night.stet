@@ -46,6 +46,7 @@ fn drop_unsuited(edit wardrobe: Rail) -> List<Fall> {
   claim only_suited_stay_up(old wardrobe, wardrobe)
   claim are_the_falls(result, old wardrobe, wardrobe)
   claim loses_no_garment(result, old wardrobe, wardrobe)
+  claim wardrobe.census() == (old wardrobe).census()
   claim wardrobe.clumps() == (old wardrobe).clumps()
 
   falls = wardrobe.places.filter_map(place => fall_from(place))
@@ -82,6 +83,10 @@ pub fn pass(edit wardrobe: Rail, edit register: Register, edit rng: Rng) -> Nigh
   claim result.clumps == tangling.new_clumps((old wardrobe).clumps(), wardrobe.clumps())
 
   claim tangling.clumps_hold(old wardrobe, wardrobe)
+
+  claim if hanger.has_unique_initials((old wardrobe).census()) {
+    hanger.has_unique_initials(wardrobe.census())
+  }
 
   births = breeding.breed(edit wardrobe, edit register, edit rng)
   clumps = tangling.tangle(edit wardrobe, edit rng)

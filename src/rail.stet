@@ -1,6 +1,6 @@
 // The rail, and what the player's hands can do to it.
 import ./garment { Garment }
-import ./hanger { Hanger }
+import ./hanger { Hanger, count_with_letter }
 
 pub const capacity = hanger.alphabet_size
 
@@ -71,6 +71,7 @@ pub spec fn Rail.times_hung(self, item: Garment) -> Int { times_hung(@places, it
 
 pub fn Rail.hangers(self) -> List<Hanger> {
   claim every member: Hanger { result.has(member) == @has(member) }
+  claim result.map(member => member.identity()) == @census()
 
   @places.flat_map(place => place.hangers())
 }
@@ -137,6 +138,13 @@ fn Place.set_ribbons(edit self, has_ribbon: Bool) {
 
 // Takes these hangers off the rail, with whatever they're tangled in.
 pub fn Rail.pull(edit self, names: [Text]) {
+  claim every letter: Int {
+    count_with_letter(@census(), letter) <= count_with_letter((old self).census(), letter)
+  } by {
+    count_letter_by_places(@places, letter)
+    count_letter_by_places(old @places, letter)
+  }
+
   @places.retain(place => not names.any(name => place.has_hanger(name)))
 }
 
@@ -194,5 +202,26 @@ proof fn reordering_keeps_census(now: [Place], was: [Place]) {
     count_by_places(now, member)
     count_by_places(was, member)
     permutation_sum(now, was, place => place.census().count_of(member))
+  }
+}
+
+proof fn count_letter_by_places(places: [Place], letter: Int) {
+  claim count_with_letter(census_of(places), letter)
+    == places.sum(place => count_with_letter(place.census(), letter))
+}
+
+pub proof fn bare_row_keeps_initials(herd: [Hanger]) {
+  claim every letter: Int {
+    count_with_letter(census_of(herd.map(member => Place.bare(member))), letter)
+      == count_with_letter(herd, letter)
+  }
+
+  prove census_of(herd.map(member => Place.bare(member))) == herd.map(member => member.identity())
+}
+
+pub proof fn count_one_more_place(places: [Place], place: Place) {
+  claim every letter: Int {
+    count_with_letter(census_of(places + [place]), letter)
+      == count_with_letter(census_of(places), letter) + count_with_letter(place.members(), letter)
   }
 }

@@ -59,6 +59,7 @@ pub spec fn clumps_hold(dusk: Rail, dawn: Rail) -> Bool {
 pub fn tangle(edit wardrobe: Rail, edit rng: Rng) -> List<List<Hanger>> {
   // Every hanger keeps its position, and the dressed ones stay as they are.
   claim wardrobe.hangers() == (old wardrobe).hangers()
+  claim wardrobe.census() == (old wardrobe).census()
   claim every member: Hanger { wardrobe.has(member) == (old wardrobe).has(member) }
   claim every place: Place {
     if place is :dressed(_, _) {
@@ -74,6 +75,7 @@ pub fn tangle(edit wardrobe: Rail, edit rng: Rng) -> List<List<Hanger>> {
   for at, place in wardrobe.places {
     invariant places.flat_map(done => done.hangers())
       == wardrobe.places[..at].flat_map(done => done.hangers())
+    invariant rail.census_of(places) == rail.census_of(wardrobe.places[..at])
 
     // A snag only ever replaces empty places, so the dressed ones are all carried over.
     invariant every other: Place {
