@@ -30,6 +30,19 @@ pub fn Game.perform(edit self, chore: Chore) {
       == (old @rail.places).filter(place => not names.any(name => place.has_hanger(name)))
   }
 
+  // Each name picks out just one place, so no second hanger or clump comes out with it.
+  claim if succeeds and chore is :give(names) {
+    every name in names {
+      (old @rail.places).count(place => place.has_hanger(name)) == 1
+    }
+  }
+
+  // Any hanger on the rail can be given away while there's a pull left, and it costs just the one.
+  claim if chore is :give([name]) {
+    succeeds == (old @pulls_left > 0 and (old @rail.places).any(place => place.has_hanger(name)))
+      and (fails or @pulls_left == old @pulls_left - 1)
+  }
+
   // Every other chore leaves the same hangers on the rail, with the same names and shapes.
   claim chore is :give(_) or is_permutation(@rail.census(), (old @rail).census())
 
@@ -49,6 +62,9 @@ fn Game.locate(self, name: Str) -> Size { @rail.find(name) else fail Refusal.no_
 
 // A place is listed once, even if two of the names are in one clump.
 fn Game.locate_all(self, names: [Text]) -> List<Size> {
+  claim succeeds == every name in names { @rail.places.any(place => place.has_hanger(name)) }
+  claim if succeeds { min(names.size, 1) <= result.size <= names.size }
+
   var found = List<Size>()
   for name in names { found.push_unique(@locate(name)) }
   found
@@ -76,6 +92,10 @@ fn Game.spend_pulls(edit self, count: Size) {
 }
 
 fn Game.give(edit self, names: [Text]) {
+  prove every name in names { @rail.places.count(place => place.has_hanger(name)) <= 1 } by {
+    rail.name_picks_one_place(@rail, name)
+  }
+
   @spend_pulls(@locate_all(names).size)
   @rail.pull(names)
 }

@@ -33,6 +33,10 @@ pub fn Place.has_hanger(self, word: Str) -> Bool {
     :clump(members) => any member in members { member.answers_to(word) }
   }
 
+  claim if result {
+    word.size > 0 and count_with_letter(@census(), word[0].lower_ascii() - 'a') > 0
+  }
+
   @hangers().any(member => member.answers_to(word))
 }
 
@@ -223,5 +227,18 @@ pub proof fn count_one_more_place(places: [Place], place: Place) {
   claim every letter: Int {
     count_with_letter(census_of(places + [place]), letter)
       == count_with_letter(census_of(places), letter) + count_with_letter(place.members(), letter)
+  }
+}
+
+pub proof fn name_picks_one_place(wardrobe: Rail, name: Str) {
+  require hanger.has_unique_initials(wardrobe.census())
+  claim wardrobe.places.count(place => place.has_hanger(name)) <= 1
+
+  if name.size > 0 {
+    spec letter = name[0].lower_ascii() - 'a'
+    count_letter_by_places(wardrobe.places, letter)
+    prove every place in wardrobe.places {
+      Int(place.has_hanger(name)) <= count_with_letter(place.census(), letter)
+    }
   }
 }
