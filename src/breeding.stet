@@ -90,6 +90,7 @@ pub fn breed(edit wardrobe: Rail, edit register: Register, edit rng: Rng) -> Lis
       == ((old wardrobe).has(member) or any birth in result { birth.young == member })
   }
 
+  claim wardrobe.census().size == (old wardrobe).census().size + result.size
   claim wardrobe.clumps() == (old wardrobe).clumps()
   claim every item: Garment { wardrobe.times_hung(item) == (old wardrobe).times_hung(item) }
 
@@ -100,6 +101,8 @@ pub fn breed(edit wardrobe: Rail, edit register: Register, edit rng: Rng) -> Lis
   cradles = conceive(wardrobe, edit register, edit rng)
   var places = List<Place>(), births = List<Birth>()
   for at, place in wardrobe.places {
+    invariant rail.census_of(places).size
+      == rail.census_of(wardrobe.places[..at]).size + births.size
     invariant every letter: Int {
       count_with_letter(rail.census_of(places), letter)
         == count_with_letter(rail.census_of(wardrobe.places[..at]), letter)

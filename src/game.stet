@@ -2,12 +2,14 @@
 part chores
 
 import random { Rng }
+import ./breeding
 import ./garment { Garment }
 import ./habit
 import ./hanger { Hanger, Register }
 import ./night { Night }
 import ./rail { Place, Rail, Side }
 import ./shape { Shape }
+import ./tangling
 
 pub const last_week = Garment.gown.arrives
 pub const pulls_a_week = 3
@@ -86,22 +88,102 @@ pub fn Game.basket(self) -> List<Garment> {
   owned_in(@week()).filter(item => not @rail.holds(item))
 }
 
-// Hangs what's left of the laundry and closes the door. Afterward about half of the clothes get
-// worn, and so make up the next week's laundry.
+// Returns the rail as it will be when the door closes, with the rest of the laundry hung by habit.
+fn Game.rail_at_dusk(self) -> Rail {
+  claim habit.only_dresses_free(@rail, result)
+
+  var dusk = @rail
+  habit.hang_up(edit dusk, @basket())
+  dusk
+}
+
+// About half of the clothes get worn, and so make up the next week's laundry.
+fn wear_some(clothes: [Garment], edit wardrobe: Rail, edit rng: Rng) {
+  claim wardrobe.census() == (old wardrobe).census()
+  claim wardrobe.clumps() == (old wardrobe).clumps()
+  claim every member: Hanger { wardrobe.has(member) == (old wardrobe).has(member) }
+  claim every item: Garment { wardrobe.times_hung(item) <= (old wardrobe).times_hung(item) }
+  claim every place in wardrobe.places { place is :bare(_) or (old wardrobe.places).has(place) }
+
+  for item in clothes {
+    if rng.below(2) == 0 { wardrobe.unhang(item) }
+  }
+}
+
+spec fn Game.latest(self) -> Week {
+  require not @history.is_empty()
+
+  @history[@history.size - 1]
+}
+
+// Hangs what's left of the laundry, closes the door for a week, and records what came of it.
 pub fn Game.end_week(edit self) {
   require not @is_over()
+  claim @history.size == old @history.size + 1 and (old @history).is_prefix_of(@history)
+  spec dusk = (old self).rail_at_dusk()
 
-  habit.hang_up(edit @rail, @basket())
+  // Only neighbors that both the player and habit left bare breed, and their young take after them.
+  claim every birth in @latest().night.births {
+    breeding.is_born_of_neighbors(birth, old @rail.places)
+      and breeding.is_born_of_neighbors(birth, dusk.places)
+  }
+
+  // No hanger vanishes, and the only new ones are those whose births are recorded.
+  claim every member: Hanger {
+    @rail.has(member)
+      == ((old @rail).has(member) or any birth in @latest().night.births { birth.young == member })
+  }
+
+  claim @rail.census().size == (old @rail).census().size + @latest().night.births.size
+  claim @latest().herd == @rail.census().map(member => member.shape)
+
+  // A garment counts as having stayed up if its hanger suits it, and otherwise as fallen from it.
+  claim every holder: Hanger, item: Garment {
+    if dusk.places.has(:dressed(holder, item)) {
+      @latest().stayed_up.has(item) == garment.suits(holder.shape, item)
+    }
+  }
+
+  claim every holder: Hanger, item: Garment {
+    (any fall in @latest().night.falls { fall.hanger == holder and fall.garment == item })
+      == (dusk.places.has(:dressed(holder, item)) and not garment.suits(holder.shape, item))
+  }
+
+  claim every fall in @latest().night.falls {
+    garment.has_flaw(fall.hanger.shape, fall.garment, fall.flaw)
+  }
+
+  // What still hangs afterward is where it was, on a hanger that suits it.
+  claim every holder: Hanger, item: Garment {
+    if @rail.places.has(:dressed(holder, item)) {
+      dusk.places.has(:dressed(holder, item)) and garment.suits(holder.shape, item)
+    }
+  }
+
+  // Each garment that has arrived is recorded just once, as up, fallen or never hung.
+  claim every item: Garment {
+    @latest().stayed_up.count_of(item) + @latest().night.falls.count(fall => fall.garment == item)
+      == dusk.times_hung(item)
+  }
+
+  claim every item: Garment {
+    @latest().never_hung.count_of(item) + dusk.times_hung(item)
+      == Int(item.arrives <= @history.size)
+  }
+
+  // The clumps that are recorded are those that formed or grew, and none has come apart.
+  claim @latest().night.clumps == tangling.new_clumps((old @rail).clumps(), @rail.clumps())
+  claim tangling.clumps_hold(old @rail, @rail)
+
+  @rail = @rail_at_dusk()
   never_hung = @basket()
   events = night.pass(edit @rail, edit @register, edit @rng)
-  stayed_up = @rail.places.filter_map(place => place.garment())
+  stayed_up = @rail.garments()
+  proof night.stays_up_if_suited(dusk, @rail, stayed_up)
   herd = @rail.hangers().map(member => member.shape)
   @history.push(Week { night: events, stayed_up, never_hung, herd })
   @pulls_left = pulls_a_week
-
-  for item in stayed_up {
-    if @rng.below(2) == 0 { @rail.unhang(item) }
-  }
+  wear_some(stayed_up, edit @rail, edit @rng)
 }
 
 pub fn Week.points(self) -> Int {

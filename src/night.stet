@@ -77,6 +77,8 @@ pub fn pass(edit wardrobe: Rail, edit register: Register, edit rng: Rng) -> Nigh
       == ((old wardrobe).has(member) or any birth in result.births { birth.young == member })
   }
 
+  claim wardrobe.census().size == (old wardrobe).census().size + result.births.size
+
   // The falls and clumps that are reported are the ones that happened.
   claim are_the_falls(result.falls, old wardrobe, wardrobe)
   claim loses_no_garment(result.falls, old wardrobe, wardrobe)
@@ -106,5 +108,25 @@ proof fn hangs_or_falls(dusk: [Place], dawn: [Place], item: Garment) {
 
   if dusk.size > 0 {
     hangs_or_falls(dusk[..dusk.size - 1], dawn[..dawn.size - 1], item)
+  }
+}
+
+pub proof fn stays_up_if_suited(dusk: Rail, dawn: Rail, stayed_up: [Garment]) {
+  require only_suited_stay_up(dusk, dawn), every item: Garment { dusk.times_hung(item) <= 1 }
+  require every item: Garment {
+    stayed_up.has(item) == any place in dawn.places { place.garment() == item }
+  }
+
+  claim every holder: Hanger, item: Garment {
+    if dusk.places.has(:dressed(holder, item)) {
+      stayed_up.has(item) == garment.suits(holder.shape, item)
+    }
+  } by {
+    rail.has_one_holder(dusk.places, holder, item)
+    if dawn.places.first_where(place => place.garment() == item) is some(:dressed(other, _)) {
+      prove dawn.places.has(:dressed(other, item))
+      prove dusk.places.has(:dressed(other, item))
+      prove other == holder
+    }
   }
 }

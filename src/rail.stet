@@ -24,6 +24,10 @@ pub fn Place.hangers(self) -> List<Hanger> {
 }
 
 pub fn Place.garment(self) -> Garment? {
+  claim every item: Garment {
+    (result == item) == (self is :dressed(_, worn) and worn == item)
+  }
+
   if self is :dressed(_, worn) { worn } else { none }
 }
 
@@ -83,13 +87,31 @@ pub fn Rail.hangers(self) -> List<Hanger> {
 // Returns the place of the hanger with this name or initial.
 pub fn Rail.find(self, word: Str) -> Size? { @places.find_where(place => place.has_hanger(word)) }
 
+pub fn Rail.garments(self) -> List<Garment> {
+  claim every item: Garment { result.count_of(item) == @times_hung(item) } by {
+    count_garments(@places, item)
+  }
+
+  claim every item: Garment {
+    result.has(item) == any place in @places { place.garment() == item }
+  }
+
+  @places.filter_map(place => place.garment())
+}
+
 pub fn Rail.holds(self, wanted: Garment) -> Bool {
   claim result == (@times_hung(wanted) > 0)
 
   @places.any(place => place.garment() == wanted)
 }
 
+pub spec fn Place.without(self, item: Garment) -> Place {
+  if self is :dressed(holder, worn) and worn == item { :bare(holder) } else { self }
+}
+
 pub fn Rail.unhang(edit self, unwanted: Garment) {
+  claim @places == (old @places).map(place => place.without(unwanted))
+  claim @clumps() == (old self).clumps()
   claim @census() == (old self).census()
   claim every item: Garment {
     @times_hung(item) == if item == unwanted { 0 } else { (old self).times_hung(item) }
@@ -104,6 +126,10 @@ pub fn Rail.unhang(edit self, unwanted: Garment) {
 pub fn Rail.hang(edit self, item: Garment, at: Size) {
   require at < @places.size and @places[at] is not :clump(_)
   claim @census() == (old self).census()
+  claim @clumps() == (old self).clumps()
+  claim @places.size == old @places.size
+    and @places[at] == :dressed((old @places)[at].members()[0], item)
+  claim every other, place in @places { other == at or place == (old @places)[other].without(item) }
   claim @times_hung(item) == 1
   claim every other: Garment {
     other == item or @times_hung(other) <= (old self).times_hung(other)
@@ -241,4 +267,13 @@ pub proof fn name_picks_one_place(wardrobe: Rail, name: Str) {
       Int(place.has_hanger(name)) <= count_with_letter(place.census(), letter)
     }
   }
+}
+
+proof fn count_garments(places: [Place], item: Garment) {
+  claim places.filter_map(place => place.garment()).count_of(item) == times_hung(places, item)
+}
+
+pub proof fn has_one_holder(places: [Place], holder: Hanger, item: Garment) {
+  require times_hung(places, item) <= 1, places.has(:dressed(holder, item))
+  claim every place in places { place.garment() != item or place == :dressed(holder, item) }
 }
