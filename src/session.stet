@@ -16,6 +16,9 @@ pub fn open_door(state: Game) -> Text { "{view.look(state)}\n{report.forecast(st
 pub fn respond(edit state: Game, line: Str) -> Reply {
   require not state.is_over()
 
+  // A line changes nothing unless it's a chore that's accepted, or it closes the door.
+  claim identical(state, old state) or any obey(_, order) returned _ { order is :chore(_) | :close }
+
   // Replies repeat the player's words, so those mustn't hold anything that steers a terminal.
   if not line.bytes.all(byte => byte is ' '..='~' | '\t') {
     return Reply { text: "The wardrobe only understands plain letters." }
@@ -30,6 +33,8 @@ pub fn respond(edit state: Game, line: Str) -> Reply {
 }
 
 fn obey(edit state: Game, order: Command) -> Reply {
+  claim if fails or order is not :chore(_) | :close { identical(state, old state) }
+
   match order {
     :chore(chore) => {
       earlier = copy state
