@@ -109,7 +109,6 @@ pub fn breed(edit wardrobe: Rail, edit register: Register, edit rng: Rng) -> Lis
           + young_with_letter(cradles[..at], letter)
     }
 
-    prove wardrobe.places[..at + 1] == wardrobe.places[..at] + [place]
     proof rail.count_one_more_place(wardrobe.places[..at], place)
     proof rail.count_one_more_place(places, place)
     places.push(place)

@@ -78,6 +78,7 @@ pub fn Register.christen(edit self, shape: Shape, herd: [Hanger]) -> Hanger {
   panic("the rail holds no more hangers than there are letters")
 }
 
+// Whether the initial that goes with this number is in use.
 spec fn is_taken(herd: [Hanger], number: Int) -> Bool {
   any member in herd { member.letter() == number % alphabet_size }
 }
@@ -89,7 +90,6 @@ proof fn every_letter_takes_a_hanger(herd: [Hanger], first: Size) {
 
   spec numbers = range_list(first, first + alphabet_size)
   spec letters = herd.map(member => member.letter())
-  prove numbers.all_distinct(number => number % alphabet_size)
   prove every number in numbers { letters.has(number % alphabet_size) } by {
     prove is_taken(herd, number)
   }

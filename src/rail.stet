@@ -1,4 +1,6 @@
 // The rail, and what the player's hands can do to it.
+part rail_lemmas
+
 import ./garment { Garment }
 import ./hanger { Hanger, count_with_letter }
 
@@ -37,6 +39,7 @@ pub fn Place.has_hanger(self, word: Str) -> Bool {
     :clump(members) => any member in members { member.answers_to(word) }
   }
 
+  // One of its hangers then has the word's first letter as its initial.
   claim if result {
     word.size > 0 and count_with_letter(@census(), word[0].lower_ascii() - 'a') > 0
   }
@@ -105,6 +108,7 @@ pub fn Rail.holds(self, wanted: Garment) -> Bool {
   @places.any(place => place.garment() == wanted)
 }
 
+// This place, with the garment taken off if it was here.
 pub spec fn Place.without(self, item: Garment) -> Place {
   if self is :dressed(holder, worn) and worn == item { :bare(holder) } else { self }
 }
@@ -216,64 +220,4 @@ pub fn Rail.line_up(edit self, chosen: [Size], side: Side, anchor: Size) {
 
 fn Rail.position_of(self, place: Place) -> Size {
   @places.find(place) else panic("a move keeps every place on the rail")
-}
-
-proof fn count_by_places(places: [Place], member: Hanger) {
-  claim census_of(places).count_of(member) == places.sum(place => place.census().count_of(member))
-}
-
-proof fn reordering_keeps_census(now: [Place], was: [Place]) {
-  require is_permutation(now, was)
-  claim is_permutation(census_of(now), census_of(was))
-
-  prove every member: Hanger {
-    census_of(now).count_of(member) == census_of(was).count_of(member)
-  } by {
-    count_by_places(now, member)
-    count_by_places(was, member)
-    permutation_sum(now, was, place => place.census().count_of(member))
-  }
-}
-
-proof fn count_letter_by_places(places: [Place], letter: Int) {
-  claim count_with_letter(census_of(places), letter)
-    == places.sum(place => count_with_letter(place.census(), letter))
-}
-
-pub proof fn bare_row_keeps_initials(herd: [Hanger]) {
-  claim every letter: Int {
-    count_with_letter(census_of(herd.map(member => Place.bare(member))), letter)
-      == count_with_letter(herd, letter)
-  }
-
-  prove census_of(herd.map(member => Place.bare(member))) == herd.map(member => member.identity())
-}
-
-pub proof fn count_one_more_place(places: [Place], place: Place) {
-  claim every letter: Int {
-    count_with_letter(census_of(places + [place]), letter)
-      == count_with_letter(census_of(places), letter) + count_with_letter(place.members(), letter)
-  }
-}
-
-pub proof fn name_picks_one_place(wardrobe: Rail, name: Str) {
-  require hanger.has_unique_initials(wardrobe.census())
-  claim wardrobe.places.count(place => place.has_hanger(name)) <= 1
-
-  if name.size > 0 {
-    spec letter = name[0].lower_ascii() - 'a'
-    count_letter_by_places(wardrobe.places, letter)
-    prove every place in wardrobe.places {
-      Int(place.has_hanger(name)) <= count_with_letter(place.census(), letter)
-    }
-  }
-}
-
-proof fn count_garments(places: [Place], item: Garment) {
-  claim places.filter_map(place => place.garment()).count_of(item) == times_hung(places, item)
-}
-
-pub proof fn has_one_holder(places: [Place], holder: Hanger, item: Garment) {
-  require times_hung(places, item) <= 1, places.has(:dressed(holder, item))
-  claim every place in places { place.garment() != item or place == :dressed(holder, item) }
 }

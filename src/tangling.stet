@@ -38,6 +38,7 @@ fn snags(places: [Place], at: Size, edit rng: Rng) -> Bool {
     and rng.below(100) < percent_chance(places[at - 1], places[at])
 }
 
+// A clump that has grown counts as a new one.
 pub spec fn new_clumps(at_dusk: [List<Hanger>], at_dawn: [List<Hanger>]) -> [List<Hanger>] {
   at_dawn.filter(clump => not at_dusk.has(clump))
 }
@@ -121,7 +122,6 @@ proof fn changed_places_are_new_clumps(dusk: Rail, places: [Place]) {
 
   if places.last() is some(last) {
     changed_places_are_new_clumps(dusk, places[..places.size - 1])
-    prove places == places[..places.size - 1] + [last]
     prove if last is :clump(clump) { dusk.places.has(last) == dusk.clumps().has(clump) }
   }
 }
