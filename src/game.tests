@@ -115,3 +115,15 @@ test "each garment that stayed up has an even chance of being worn" {
   expect outcomes.keys().sorted() == ["A B", "A B:shirt", "A:tee B", "A:tee B:shirt"]
   expect outcomes.values().all(count => 440 < count < 560)
 }
+
+test "any number of the garments may be worn in one week" {
+  var counts = Set<Int>()
+  for seed in 0..2000 {
+    var game = Game.new(seed)
+    replace_rail(edit game, rail_of("A:tee B:blouse C:shirt D:cardigan E:sweater F:kilt"))
+    game.end_week()
+    counts.add(game.rail.garments().size)
+  }
+
+  expect counts.keys().sorted() == [0, 1, 2, 3, 4, 5, 6]
+}

@@ -15,6 +15,6 @@ test "a hanger that misses any need by one doesn't" {
 
 test "only knits stretch, and only on a hanger that's too wide" {
   expect Garment.sweater.is_stretched_by(:too_wide)
-  expect not Garment.sweater.is_stretched_by(:too_limp)
+  expect not Garment.sweater.is_stretched_by(each(:too_narrow, :too_limp, :hook_too_open))
   expect not Garment.shirt.is_stretched_by(:too_wide)
 }

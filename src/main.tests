@@ -23,6 +23,14 @@ test "the seed that a game prints plays it again" with scenarios {
   })
 }
 
+test "each seed has its own wardrobe, and a game without one gets a new seed" with scenarios {
+  with_tool(() => {
+    expect run_command("--seed 1").stdout.lines()[1..]
+      != run_command("--seed 2").stdout.lines()[1..]
+    expect run_command("").stdout != run_command("").stdout
+  })
+}
+
 test "a line that isn't text is refused, and the game goes on" with scenarios {
   with_tool(() => {
     played = run_command("--seed 1", input: concat([[0xff], "\r\nclose"]))

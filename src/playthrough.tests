@@ -50,6 +50,32 @@ fn check_night(dusk: Rail, state: Game) {
   expect accounted.sorted_by(item => Int(item)) == game.owned_in(state.history.size)
 }
 
+// The page tells of each birth, clump and fall, and of no others.
+fn check_report(page: Str, state: Game) {
+  week = state.history[state.history.size - 1]
+  unwrapped = page.replace("\n  ", " ")
+  bullets = unwrapped.lines().filter(line => line.starts_with("* "))
+  births = bullets.filter(line => line.contains(" had "))
+  expect births.size == week.night.births.size
+  for at, birth in week.night.births {
+    expect births[at].starts_with(
+      "* {birth.left.name()} and {birth.right.name()} had {birth.young.name()}:"
+    )
+  }
+
+  clumps = bullets.filter(line => line.contains(" have tangled "))
+  expect clumps.size == week.night.clumps.size
+  for at, clump in week.night.clumps {
+    expect clump.all(member => clumps[at].contains(member.name()))
+  }
+
+  falls = bullets.filter(line => line.contains(", needs "))
+  expect falls.size == week.night.falls.size
+  for at, fall in week.night.falls {
+    expect falls[at].contains(fall.garment.name) and falls[at].contains(fall.hanger.name())
+  }
+}
+
 fn check_chore(line: Str, earlier: Game, state: Game) {
   var staying = copy earlier.rail.places
   if line.strip_prefix("give ") is some(initial) and earlier.pulls_left > 0 {
@@ -76,9 +102,10 @@ test "the rules hold whatever is typed" (seed: Int, typing_seed: Int) {
   while not state.is_over() {
     earlier = copy state
     line = random_line(edit rng)
-    _ = session.respond(edit state, line)
+    reply = session.respond(edit state, line)
     if line == "close" {
       check_night(earlier.rail, state)
+      check_report(reply.text, state)
     } else {
       check_chore(line, earlier, state)
     }

@@ -42,7 +42,8 @@ test "each fall names the measure that was to blame" {
 }
 
 test "the forecast announces what's new and what's next" {
-  expect forecast(1).starts_with("In week 4 comes the blazer, which needs width 42-47")
+  expect forecast(1)
+    == "In week 4 comes the blazer, which needs width 42-47, stiffness 11 and hook 10."
   expect forecast(4).starts_with("The blazer has arrived. In week 7 comes the raincoat")
   expect forecast(16).starts_with("The gown has arrived. The wedding is in a week.")
 }

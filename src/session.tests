@@ -15,6 +15,8 @@ test "a chore says what it did" {
   expect reply_after(["give c a"])
     .starts_with("You take Agnes and Clara to the charity shop. You have 1 pull left.\n B  D  E")
   expect reply_after(["hang tee on b"]).starts_with("The tee goes on Boris")
+  expect reply_on("A BC", "untangle b")
+    .starts_with("After some language, the clump comes apart. You have 2 pulls left.\n")
   expect reply_after(["keep a b c d e f g h i j k l m", "hang"]).ends_with("No hanger is free.")
 }
 
@@ -42,6 +44,13 @@ test "a command that only looks prints its own page, and changes nothing" {
   expect state.rail == earlier.rail and state.history == earlier.history and state.pulls_left == 3
 }
 
+test "the help shows how to put each command" {
+  verb = each(command.Verb.all)
+  expect reply_after(["help"])
+    .lines()
+    .any(line => line.starts_with(verb.usage) and line.ends_with(verb.purpose))
+}
+
 test "a line that's refused says why" {
   expect reply_after(["give z"]) == `No hanger answers to "z".`
   expect reply_after(["give a b", "give c d"]) == "You have only 1 pull left this week."
@@ -60,6 +69,8 @@ test "a line that's refused says why" {
 test "closing the door says where the last of the laundry went" {
   expect reply_after(["hang", "unhang kilt", "close"])
     .starts_with("Out of habit, you hang the kilt on Mabel.\n")
+  expect reply_on("A B:tee C", "close")
+    .starts_with("Out of habit, you hang the kilt on Agnes and the sweater on Clara.\n")
   expect reply_after(["hang", "close"]).starts_with("--- Week 1, in the dark ---\n")
 }
 

@@ -23,6 +23,10 @@ test "the picture and the roster show garments, ribbons, clumps and tonight's ou
     """
 }
 
+test "a garment is drawn under its own hanger, even beyond a clump" {
+  expect picture(rail_of("ABC D:tee")).lines()[2..] == [`/XXXXXXX\/#\`, `         |#|`]
+}
+
 test "nobody may breed on a full rail" {
   expect outlook(rail_of("A B C:tee DEFGHIJKLMNOPQRSTUVWXYZ"), 0).is_empty()
 }
