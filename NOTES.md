@@ -19,6 +19,9 @@
 6. A command that's refused changes nothing.
 7. If I always use the best hangers for clothes, the herd tends to get worse. If I let the best
    ones breed, it tends to get better.
+8. No two hangers share an initial, and no garment hangs in two places.
+9. A hanger never changes its name or its shape, and a clump only comes apart if I untangle it.
+10. A report tells of all the births, clumps and falls that happened, and of no others.
 
 ## Other rules
 - A hanger suits a garment if its width is in the garment's range, and its stiffness and hook are at
@@ -31,6 +34,7 @@
   chance of 15% plus 1% for each point of their two hooks.
 - `hang` and `close` hang the basket by habit: the heaviest garment first, on the strongest bare
   hanger that suits it and has no ribbon. What nothing suits then takes the strongest that's left.
+  A tie goes to the hanger on the left, and to the garment that `clothes` lists first.
 - `keep` and `release` on a tangled hanger tie or untie the ribbons of its whole clump.
 - A garment that's hung by hand may go on any untangled hanger, even one with a ribbon.
 - A garment goes back to the basket if it falls, if another takes its hanger, or if its hanger is

@@ -29,24 +29,45 @@ The report begins:
       (width 47, needs 35-40).
 
 ## What's proved
-While the door is closed:
-- Every birth is to two hangers that were bare, untangled and side by side.
-- A young hanger's width, stiffness and hook are each within 2 of its parents' range.
-- A garment stays on its hanger if the hanger suits it, and never otherwise.
-- No hanger vanishes, and the only new ones are those that were born.
+All through a game:
+- No two hangers share an initial, and there's always a free one for a newborn.
+- Each garment that has arrived is in the basket or on just one hanger. The others are in neither.
 
-While it's open:
-- Giving a hanger away removes its whole clump, and leaves the rest of the rail as it was.
-  Matching the name that you type to a hanger is only tested.
-- Hanging, keeping, moving, giving or untangling changes nothing if it's refused.
+While the door is open:
+- Giving a hanger away removes its whole clump, and leaves the rest of the rail as it was. A name
+  never matches two hangers in different places. Giving one by a name that it answers to works
+  whenever you have a pull left, and costs one. That a hanger answers to just its name and its
+  initial is only tested.
+- Hanging, unhanging, keeping, releasing, moving and untangling leave the same hangers on the rail,
+  with the same names and shapes.
+- A line changes nothing unless it's a chore that's accepted, or it closes the door.
+
+Over each week, from the hanging by habit to the wearing of clothes afterward:
+- Habit only dresses bare, untangled hangers that have no ribbon, and leaves the rest alone.
+- Every birth is to two hangers that you left bare, untangled and side by side, and that habit
+  didn't dress.
+- A young hanger's width, stiffness and hook are each within 2 of its parents' range.
+- A garment stays up if its hanger suits it, and never otherwise. It may then be worn.
+- No hanger vanishes or changes, and the only new ones are those that were born.
+- A clump may grow, but it never comes apart.
+- The week's record has just the births, falls and new or grown clumps that happened, and the herd
+  as it ended up. Each fall is blamed on a flaw that its hanger has. Each garment that you own is
+  recorded once, as up, fallen or never hung. Putting that record into words is only tested.
+
+The proofs are about commands that finish. They don't show that the game never crashes.
 
 ## What's only tested
-- That bare neighbors do breed, and that crowds, and only crowds, tangle.
-- That the other commands lose no hanger, that each garment is in just one place, and that no two
-  hangers share an initial.
-- Which commands are refused, the three pulls a week, and the score.
-- The hanging by habit just before the door closes, and the wearing of clothes just after it opens.
+- That bare neighbors do breed, that young draw evenly on both parents, and that crowds, and only
+  crowds, tangle. The odds of births, snags and wearing are tested too.
+- The rest of what each chore does, such as where a move puts a clump, which hangers get ribbons and
+  which ones habit picks, and the rest of the refusals and pulls. Random games compare all of these
+  with a plain model.
+- The three new pulls each week, the score and the titles.
 - Reading commands, and all that's printed.
 - The balance. Over 100 seeds, a script that only hangs the laundry nearly always ends with a worse
   herd, and never hangs the gown. One that pairs off its best hangers always improves the herd, and
   hangs the gown about four times in ten.
+
+## What's checked as it runs
+The game stops with an error if its own code plays on after the wedding, hangs a garment on a clump,
+or goes out of range in an index or a sum. No test has made it do so.
