@@ -63,7 +63,7 @@ The proofs are about commands that finish. They don't show that the game never c
   which ones habit picks, and the rest of the refusals and pulls. Random games compare all of these
   with a plain model.
 - The three new pulls each week, the score and the titles.
-- Reading commands, and all that's printed.
+- Reading commands, that each runs the chore or the one week that it asks for, and all that's printed.
 - The balance. Over 100 seeds, a script that only hangs the laundry nearly always ends with a worse
   herd, and never hangs the gown. One that pairs off its best hangers always improves the herd, and
   hangs the gown about four times in ten.
