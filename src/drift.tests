@@ -1,3 +1,4 @@
+import ./session
 import ./sketch { rail_of }
 
 const founder = Shape { width: 40, stiffness: 10, hook: 10 }
@@ -42,4 +43,16 @@ test "the chart has a row for the founders, and one for each week's own herd" {
     "    2     3   41.0    2.0  13.0  ###############",
     "    3     0",
   ]
+}
+
+test "a game whose herd has stiffened by exactly a half says so" {
+  var state = Game.new(148126), page = ""
+  for line in ["keep a b c d e f g h i j k l m", "close", "close"] {
+    page = session.respond(edit state, line).text
+  }
+
+  expect state.founders.size == 13 and state.founders.sum(build => build.stiffness) == 100
+  herd = state.history[1].herd
+  expect herd.size == 26 and herd.sum(build => build.stiffness) == 213
+  expect page.contains("it has grown a little wider and a little stiffer.")
 }
