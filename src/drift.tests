@@ -56,3 +56,30 @@ test "a game whose herd has stiffened by exactly a half says so" {
   expect herd.size == 26 and herd.sum(build => build.stiffness) == 213
   expect page.contains("it has grown a little wider and a little stiffer.")
 }
+
+// The herd's hooks add up to `total`.
+fn herd_with_hooks(size: Size, total: Int) -> List<Shape> {
+  List.filled_by(size, at => Shape { ..founder, hook: (total + at) / size })
+}
+
+// In a herd of 26, each point of hook moves the average by 1/26.
+table trend_of_full_rail(points_gained: Int) -> Str {
+  -520..=-104 => "grown much more open in the hook"
+  -103..=-39  => "grown more open in the hook"
+  -38..=-13   => "grown a little more open in the hook"
+  -12..=12    => "hardly changed"
+  13..=38     => "grown a little more curled in the hook"
+  39..=103    => "grown more curled in the hook"
+  else        => "grown much more curled in the hook"
+}
+
+test "a drift gets the words for its exact size, whatever average it began from" {
+  size = each(13, 26)
+  for began in 13..=260 {
+    founders = herd_with_hooks(13, began)
+    for total in size..=20 * size {
+      trend = trend_of_full_rail(total * (26 / size) - 2 * began)
+      expect summary(founders, herd_with_hooks(size, total)).ends_with("it has {trend}.")
+    }
+  }
+}
