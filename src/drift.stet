@@ -18,10 +18,20 @@ fn Measure.taken_of(self, build: Shape) -> Int {
   }
 }
 
+fn Measure.total(self, herd: [Shape]) -> Int { herd.sum(build => @taken_of(build)) }
+
 fn Measure.mean(self, herd: [Shape]) -> F64 {
   require not herd.is_empty()
 
-  F64(herd.sum(build => @taken_of(build))) / F64(herd.size)
+  F64(@total(herd)) / F64(herd.size)
+}
+
+// This divides just once, since the gap between two rounded means can fall short of a threshold
+// that the true change meets.
+fn Measure.change_in_mean(self, founders: [Shape], herd: [Shape]) -> F64 {
+  require not founders.is_empty() and not herd.is_empty()
+
+  F64(@total(herd) * founders.size - @total(founders) * herd.size) / F64(herd.size * founders.size)
 }
 
 // Returns none if the change is too small to notice.
@@ -37,9 +47,8 @@ pub fn summary(founders: [Shape], herd: [Shape]) -> Text {
   }
 
   means = Measure.all.map(measure => "{measure.name} {measure.mean(herd).to_fixed(1)}")
-  changes = Measure.all.filter_map(measure => {
-    measure.describe(measure.mean(herd) - measure.mean(founders))
-  })
+  changes =
+    Measure.all.filter_map(measure => { measure.describe(measure.change_in_mean(founders, herd)) })
 
   trend = if changes.is_empty() { "hardly changed" } else { "grown {prose.list(changes)}" }
   "The herd of {herd.size} averages {prose.list(means)}. Since you began, it has {trend}."
