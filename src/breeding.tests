@@ -39,3 +39,18 @@ test "a couple has a young on four nights in five" {
 
   expect 7850 < births < 8150
 }
+
+test "a couple's young range from one parent to the other, and favor neither" {
+  wire = Hanger { number: 0, shape: shape.Shape { width: 34, stiffness: 4, hook: 16 } }
+  oak = Hanger { number: 1, shape: shape.Shape { width: 46, stiffness: 14, hook: 8 } }
+  couple: List<Hanger> = if each(true, false) { [wire, oak] } else { [oak, wire] }
+  var register = Register {}, rng = random.new(1), young = List<shape.Shape>()
+  for _ in 0..10_000 {
+    var wardrobe = Rail { places: couple.map(parent => Place.bare(parent)) }
+    for birth in breed(edit wardrobe, edit register, edit rng) { young.push(birth.young.shape) }
+  }
+
+  shape.expect_spread(young.map(build => Int(build.width)), 32, 48)
+  shape.expect_spread(young.map(build => Int(build.stiffness)), 2, 16)
+  shape.expect_spread(young.map(build => Int(build.hook)), 6, 18)
+}

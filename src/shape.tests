@@ -31,7 +31,7 @@ test "each measure is a blend of that measure in both parents" {
 }
 
 // The values cover just this range, and lean toward neither end.
-fn expect_spread(values: [Int], least: Int, most: Int) {
+pub fn expect_spread(values: [Int], least: Int, most: Int) {
   expect distinct(values) == List.filled_by(most - least + 1, step => least + step)
   expect (F64(values.sum()) / F64(values.size) - F64(least + most) / 2.0).abs() < 0.2
 }
