@@ -127,3 +127,35 @@ test "any number of the garments may be worn in one week" {
 
   expect counts.keys().sorted() == [0, 1, 2, 3, 4, 5, 6]
 }
+
+// Returns each way that these kept hangers can hang after a week, with a * for each young one.
+fn week_outcomes(drawing: Str) -> List<Text> {
+  var seen = Set<Text>()
+  for seed in 0..2000 {
+    var game = Game.new(seed)
+    replace_rail(edit game, rail_of(drawing))
+    game.perform(:keep(game.rail.hangers().map(member => "{member.name()}")))
+    game.end_week()
+    var outcome = sketch_of(game.rail)
+    for birth in game.history[0].night.births {
+      outcome = outcome.replace(birth.young.initial(), "*")
+    }
+
+    seen.add(outcome)
+  }
+
+  seen.keys().sorted()
+}
+
+test "a crowd may tangle in a week when nothing is born" {
+  expect week_outcomes("AB CD E") == ["AB CD E", "AB CDE", "ABCD E", "ABCDE"]
+}
+
+test "newborns count toward a crowd, and may tangle in their first week" {
+  outcomes = week_outcomes("A B C")
+  expect outcomes.filter(outcome => outcome.count("*") < 2) == ["A * B C", "A B * C", "A B C"]
+
+  // With two young there are five in a row, and each of the four gaps may snag or not.
+  expect outcomes.count(outcome => outcome.replace(" ", "") == "A*B*C") == 16
+  expect outcomes.size == 3 + 16
+}
