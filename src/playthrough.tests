@@ -50,6 +50,28 @@ fn check_night(dusk: Rail, state: Game) {
   expect accounted.sorted_by(item => Int(item)) == game.owned_in(state.history.size)
 }
 
+// Each hanger keeps its position and its ribbon, and each young hangs between its parents with
+// none.
+fn check_row(dusk: Rail, state: Game) {
+  births = state.history[state.history.size - 1].night.births
+  var row = List<Hanger>()
+  for member in dusk.hangers() {
+    row.push(member)
+    if births.first_where(birth => birth.left == member) is some(birth) {
+      row.push(Hanger { ..birth.young, has_ribbon: false })
+    }
+  }
+
+  expect state.rail.hangers() == row
+}
+
+// The roll call carries on from week to week, and doesn't start again.
+fn check_names(state: Game) {
+  numbers = state.history.flat_map(week => week.night.births).map(birth => birth.young.number)
+  expect Set.of(numbers).size == numbers.size
+  expect numbers.all(number => number >= state.founders.size)
+}
+
 // The page tells of each birth, clump and fall, and of no others.
 fn check_report(page: Str, state: Game) {
   week = state.history[state.history.size - 1]
@@ -105,6 +127,8 @@ test "the rules hold whatever is typed" (seed: Int, typing_seed: Int) {
     reply = session.respond(edit state, line)
     if line == "close" {
       check_night(earlier.rail, state)
+      check_row(earlier.rail, state)
+      check_names(state)
       check_report(reply.text, state)
     } else {
       check_chore(line, earlier, state)
