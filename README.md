@@ -36,8 +36,8 @@ All through a game:
 While the door is open:
 - Giving a hanger away removes its whole clump, and leaves the rest of the rail as it was. A name
   never matches two hangers in different places. Giving one by a name that it answers to works
-  whenever you have a pull left, and costs one. That a hanger answers to just its name and its
-  initial is only tested.
+  whenever you have a pull left, and costs one. A hanger answers to its name and its initial as
+  they're printed. That either case will do, and that it answers to nothing else, is only tested.
 - Hanging, unhanging, keeping, releasing, moving and untangling leave the same hangers on the rail,
   with the same names and shapes.
 - A line changes nothing unless it's a chore that's accepted, or it closes the door.
