@@ -9,6 +9,12 @@
   however many hangers each brings out.
 - Does the game end? SPEC.md doesn't say. Here it lasts 16 weeks, which is one sitting, so nothing
   is saved.
+- Should the roster warn of a crowd that births could make? Here "crowded" marks only five or more
+  in a row now, so three or four bare hangers can breed and tangle with no warning. It could mark
+  those too.
+- May the player leave a garment in the basket? Here `close` hangs it again even after `unhang`,
+  and may lose a point by stretching it. Only a ribbon on every free hanger prevents that. It could
+  leave what was unhung that week.
 
 ## Rules that must always hold
 1. Only two empty hangers that I left next to each other can breed.
@@ -30,6 +36,7 @@
   but a hanger that drops its garment neither breeds nor tangles that week.
 - Each bare couple has an 80% chance of one young, which hangs between them. A hanger may breed with
   both neighbors. Nothing is born once the rail holds 26.
+- Hangers keep their order and their ribbons in the dark, and a newborn has no ribbon.
 - Five or more empty hangers in a row, tangled or not, are a crowd. Neighbors in a crowd snag with a
   chance of 15% plus 1% for each point of their two hooks.
 - `hang` and `close` hang the basket by habit: the heaviest garment first, on the strongest bare
@@ -44,5 +51,5 @@
   gown earns 30 more. Stretching does no lasting harm.
 - The final score earns one of five titles, which change at 95, 120, 140 and 165.
 - A report's drift is the change in the herd's average since the founders. One of less than 0.5
-  isn't mentioned.
+  isn't mentioned, one of less than 1.5 is "a little", and one of 4 or more is "much".
 - The end of input ends the game quietly. Giving away the last hanger doesn't end it.

@@ -59,6 +59,7 @@ The proofs are about commands that finish. They don't show that the game never c
 ## What's only tested
 - That bare neighbors do breed, that young draw evenly on both parents, and that crowds, and only
   crowds, tangle. The odds of births, snags and wearing are tested too.
+- That hangers keep their order over a week, with each young between its parents.
 - The rest of what each chore does, such as where a move puts a clump, which hangers get ribbons and
   which ones habit picks, and the rest of the refusals and pulls. Random games compare all of these
   with a plain model.
