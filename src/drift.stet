@@ -48,7 +48,7 @@ pub fn summary(founders: [Shape], herd: [Shape]) -> Text {
 
   means = Measure.all.map(measure => "{measure.name} {measure.mean(herd).to_fixed(1)}")
   changes =
-    Measure.all.filter_map(measure => { measure.describe(measure.change_in_mean(founders, herd)) })
+    Measure.all.filter_map(measure => measure.describe(measure.change_in_mean(founders, herd)))
 
   trend = if changes.is_empty() { "hardly changed" } else { "grown {prose.list(changes)}" }
   "The herd of {herd.size} averages {prose.list(means)}. Since you began, it has {trend}."

@@ -50,8 +50,7 @@ fn check_night(dusk: Rail, state: Game) {
   expect accounted.sorted_by(item => Int(item)) == game.owned_in(state.history.size)
 }
 
-// Each hanger keeps its position and its ribbon, and each young hangs between its parents with
-// none.
+// Each hanger keeps its position and its ribbon. A young has none, and hangs between its parents.
 fn check_row(dusk: Rail, state: Game) {
   births = state.history[state.history.size - 1].night.births
   var row = List<Hanger>()
