@@ -2,6 +2,8 @@ import ./sketch { initials_of, rail_of, sketch_of, sturdy }
 
 pub fn replace_rail(edit game: Game, drawn: Rail) { game.rail = drawn }
 
+pub fn change_luck(edit game: Game, seed: Int) { game.rng = random.new(seed) }
+
 // Returns a game in this week, with this rail.
 pub fn game_with(drawn: Rail, week: Int = 1) -> Game {
   var game = Game.new(1)

@@ -6,7 +6,7 @@ import ./hanger { Hanger }
 import ./rail { Rail }
 import ./session
 
-fn random_line(edit rng: Rng) -> Text {
+pub fn random_line(edit rng: Rng) -> Text {
   first = Char('a' + u8(rng.below(26)))
   second = Char('a' + u8(rng.below(26)))
   item = Garment.all[rng.below(Garment.all.size)].name

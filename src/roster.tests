@@ -1,6 +1,11 @@
 // Reads the roster as the player does, and holds it to what closing the door then brings.
+import random
 import ./game { Game }
+import ./garment { Garment }
+import ./night { Night }
+import ./playthrough
 import ./session
+import ./view
 
 data Entry { name: Text, notes: List<Text> }
 
@@ -39,4 +44,83 @@ test "the roster foresees that habit will part a pair and stretch a knit" {
     Lionel [blouse]
     Mabel [gets the kilt]
     """
+}
+
+fn names_with(roster: [Entry], note: Str) -> Set<Text> {
+  Set.of(roster.filter(entry => entry.notes.has(note)).map(entry => entry.name))
+}
+
+// Returns the rest of the note that begins this way.
+fn Entry.note_after(self, prefix: Str) -> Text? {
+  note = try @notes.first_where(note => note.starts_with(prefix))
+  note.trim_prefix(prefix)
+}
+
+// Returns the garment that the hanger holds or gets.
+fn Entry.garment(self) -> Text? {
+  @note_after("gets the ") else @notes.first_where(note => Garment.from_name(note) is not none)
+}
+
+fn last_night(state: Game) -> Night { state.history[state.history.size - 1].night }
+
+// Habit hangs just what the roster says that it will, and just the marked garments fall.
+fn check_clothes(roster: [Entry], state: Game) {
+  var closed = copy state
+  page = session.respond(edit closed, "close").text.replace("\n", " ")
+  hung = roster.filter_map(entry => "the {try entry.note_after("gets the ")} on {entry.name}")
+  (opening, _) = page.cut_text("--- Week")
+  expect hung.all(hanging => opening.contains(hanging)) and opening.count(" on ") == hung.size
+
+  marked = roster.filter_map(
+    entry => "{entry.name} {entry.garment() else "nothing"} {try entry.note_after("WILL FALL: ")}"
+  )
+  expect marked == last_night(closed).falls
+    .map(fall => "{fall.hanger.name()} {fall.garment.name} {view.describe(fall.flaw)}")
+}
+
+fn night_with_luck(state: Game, luck: Int) -> Night {
+  var closed = copy state
+  game.change_luck(edit closed, luck)
+  closed.end_week()
+  last_night(closed)
+}
+
+// Those that "may breed" are just those that do, with one luck or another.
+fn check_births(roster: [Entry], state: Game) {
+  promised = names_with(roster, "may breed")
+  var parents = Set<Text>()
+  for luck in 0..1000 {
+    for birth in night_with_luck(state, luck).births {
+      parents.add(birth.left.name())
+      parents.add(birth.right.name())
+    }
+
+    if luck >= 4 and parents.has_all(promised) { break }
+  }
+
+  expect parents == promised
+}
+
+fn check_crowds(roster: [Entry]) {
+  for row in roster.split_where(entry => entry.garment() is not none) {
+    for entry in row { expect entry.notes.has("crowded") == (row.size >= 5) }
+  }
+}
+
+test "the roster describes the night that closing the door would bring" (
+  seed: Int,
+  typing_seed: Int,
+) {
+  var state = Game.new(seed), rng = random.new(typing_seed)
+  while not state.is_over() {
+    line = playthrough.random_line(edit rng)
+    if line == "close" {
+      roster = roster_in(session.respond(edit state, "look").text)
+      check_births(roster, state)
+      check_clothes(roster, state)
+      check_crowds(roster)
+    }
+
+    _ = session.respond(edit state, line)
+  }
 }
