@@ -28,6 +28,9 @@
 8. No two hangers share an initial, and no garment hangs in two places.
 9. A hanger never changes its name or its shape, and a clump only comes apart if I untangle it.
 10. A report tells of all the births, clumps and falls that happened, and of no others.
+11. If I close straight after reading the roster, just the garments marked "WILL FALL" fall, and
+    each "gets the" comes true.
+12. On that night, no listed hanger breeds unless it said "may breed".
 
 ## Other rules
 - A hanger suits a garment if its width is in the garment's range, and its stiffness and hook are at
@@ -42,6 +45,9 @@
 - `hang` and `close` hang the basket by habit: the heaviest garment first, on the strongest bare
   hanger that suits it and has no ribbon. What nothing suits then takes the strongest that's left.
   A tie goes to the hanger on the left, and to the garment that `clothes` lists first.
+- The roster's notes describe the night that `close` would bring now, after habit has hung the
+  basket. A hanger that habit will dress "gets the" garment, and counts as dressed for the other
+  notes. The picture, the basket and `clothes` show things as they are.
 - `keep` and `release` on a tangled hanger tie or untie the ribbons of its whole clump.
 - A garment that's hung by hand may go on any untangled hanger, even one with a ribbon.
 - A garment goes back to the basket if it falls, if another takes its hanger, or if its hanger is

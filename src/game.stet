@@ -7,6 +7,7 @@ import ./garment { Garment }
 import ./habit
 import ./hanger { Hanger, Register }
 import ./night { Night }
+import ./outlook { Outlook }
 import ./rail { Place, Rail, Side }
 import ./shape { Shape }
 import ./tangling
@@ -96,6 +97,9 @@ fn Game.rail_at_dusk(self) -> Rail {
   habit.hang_up(edit dusk, @basket())
   dusk
 }
+
+// Says what closing the door now would bring, place by place.
+pub fn Game.tonight(self) -> List<Outlook> { outlook.foresee(@rail, @rail_at_dusk()) }
 
 // About half of the clothes get worn, and so make up the next week's laundry.
 fn wear_some(clothes: [Garment], edit wardrobe: Rail, edit rng: Rng) {

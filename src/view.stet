@@ -1,12 +1,10 @@
 // What the player sees while the door is open.
 import unicode
-import ./breeding
 import ./game { Game }
 import ./garment { Flaw, Garment }
-import ./night
+import ./outlook { Outlook }
 import ./prose
 import ./rail { Place, Rail }
-import ./tangling
 
 pub table describe(flaw: Flaw) -> Str {
   :too_wide      => "too wide"
@@ -40,25 +38,25 @@ pub fn picture(wardrobe: Rail) -> Text {
 }
 
 // Says what a place holds, and what tonight may bring for it.
-fn outlook(wardrobe: Rail, at: Size) -> List<Text> {
-  places = wardrobe.places
+fn notes_on(tonight: Outlook) -> List<Text> {
   var notes = List<Text>()
-  match places[at] {
+  match tonight.place {
     :dressed(_, worn) => notes.push(worn.name)
     :clump(members) => notes.push("in {members[0].name()}'s clump of {members.size}")
-    :bare(_) => if breeding.may_breed(wardrobe, at) { notes.push("may breed") }
+    :bare(_) => if tonight.gets is some(item) { notes.push("gets the {item.name}") }
   }
 
-  if night.fall_from(places[at]) is some(fall) { notes.push("WILL FALL: {describe(fall.flaw)}") }
-  if tangling.is_crowded(places, at) { notes.push("crowded") }
+  if tonight.fall is some(fall) { notes.push("WILL FALL: {describe(fall.flaw)}") }
+  if tonight.may_breed { notes.push("may breed") }
+  if tonight.is_crowded { notes.push("crowded") }
   notes
 }
 
-fn roster(wardrobe: Rail) -> Text {
+fn roster(outlooks: [Outlook]) -> Text {
   var rows: List<List<Text>> = [["Hanger", "Width", "Stiff", "Hook"]]
-  for at, place in wardrobe.places {
-    for member in place.hangers() {
-      var notes = outlook(wardrobe, at)
+  for tonight in outlooks {
+    for member in tonight.place.hangers() {
+      var notes = notes_on(tonight)
       if member.has_ribbon { notes.insert(0, "ribbon") }
       build = member.shape
       rows.push([
@@ -94,7 +92,7 @@ pub fn look(state: Game) -> Text {
 
     {picture(state.rail)}
 
-    {roster(state.rail)}
+    {roster(state.tonight())}
     {basket(state)}
     """
 }

@@ -1,6 +1,12 @@
 import ./shape { Shape }
 import ./sketch { rail_of }
 
+fn with_no_laundry(wardrobe: Rail) -> List<Outlook> { outlook.foresee(wardrobe, wardrobe) }
+
+fn notes_at(drawing: Str, at: Size) -> List<Text> {
+  notes_on(with_no_laundry(rail_of(drawing))[at])
+}
+
 test "the picture and the roster show garments, ribbons, clumps and tonight's outlook" {
   var wardrobe = rail_of("A B:shirt C:blazer D E FGH")
   wardrobe.tie_ribbon(3)
@@ -10,7 +16,7 @@ test "the picture and the roster show garments, ribbons, clumps and tonight's ou
     `/_\/#\/#\/*\/_\/XXXXXXX\`,
     `   |#||#|`,
   ]
-  expect roster(wardrobe).trim_end() == """
+  expect roster(with_no_laundry(wardrobe)).trim_end() == """
     Hanger  Width  Stiff  Hook
     Agnes      40     10    10
     Boris      40     10    10  shirt
@@ -28,7 +34,7 @@ test "a garment is drawn under its own hanger, even beyond a clump" {
 }
 
 test "nobody may breed on a full rail" {
-  expect outlook(rail_of("A B C:tee DEFGHIJKLMNOPQRSTUVWXYZ"), 0).is_empty()
+  expect notes_at("A B C:tee DEFGHIJKLMNOPQRSTUVWXYZ", 0).is_empty()
 }
 
 test "a garment is in the basket, on a hanger or still to come" {
@@ -64,7 +70,7 @@ test "the list of clothes names every hanger that suits each one, in alphabetica
 test "the roster gives each measure in its own column, and says why a garment will fall" {
   wardrobe =
     rail_of("A:blouse B:overcoat C:blazer D:kilt", Shape { width: 42, stiffness: 9, hook: 4 })
-  expect roster(wardrobe).trim_end() == """
+  expect roster(with_no_laundry(wardrobe)).trim_end() == """
     Hanger  Width  Stiff  Hook
     Agnes      42      9     4  blouse, WILL FALL: too wide
     Boris      42      9     4  overcoat, WILL FALL: too narrow
@@ -74,7 +80,7 @@ test "the roster gives each measure in its own column, and says why a garment wi
 }
 
 test "a couple may breed while the rail has room for one more" {
-  expect outlook(rail_of("A B C:tee DEFGHIJKLMNOPQRSTUVWXY"), each(0, 1)) == ["may breed"]
+  expect notes_at("A B C:tee DEFGHIJKLMNOPQRSTUVWXY", each(0, 1)) == ["may breed"]
 }
 
 test "the status line follows the week, the herd, the pulls and the score" {
