@@ -1,20 +1,7 @@
 # Notes
 
 ## Open questions
-- Do tangled hangers breed? SPEC.md sets "bare neighbors" against "crowded ones", so here they
-  don't, and they hold no clothes either until they're untangled.
-- Does a stretched sweater stay up? A garment stays up only if its hanger suits it, so here a
-  hanger that's too wide stretches a knit and then drops it.
-- Does a clump count as one of the week's "few" hangers? Here it does: a week has three pulls,
-  however many hangers each brings out.
-- Does the game end? SPEC.md doesn't say. Here it lasts 16 weeks, which is one sitting, so nothing
-  is saved.
-- Should the roster warn of a crowd that births could make? Here "crowded" marks only five or more
-  in a row now, so three or four bare hangers can breed and tangle with no warning. It could mark
-  those too.
-- May the player leave a garment in the basket? Here `close` hangs it again even after `unhang`,
-  and may lose a point by stretching it. Only a ribbon on every free hanger prevents that. It could
-  leave what was unhung that week.
+None.
 
 ## Rules that must always hold
 1. Only two empty hangers that I left next to each other can breed.
@@ -30,11 +17,16 @@
 10. A report tells of all the births, clumps and falls that happened, and of no others.
 11. If I close straight after reading the roster, just the garments marked "WILL FALL" fall, and
     each "gets the" comes true.
-12. On that night, no listed hanger breeds unless it said "may breed".
+12. On that night, no listed hanger breeds unless it said "may breed", or snags unless it said
+    "crowded" or "may tangle".
+13. Habit never hangs a garment that I set aside this week.
 
 ## Other rules
+- A game lasts 16 weeks.
 - A hanger suits a garment if its width is in the garment's range, and its stiffness and hook are at
   least what the garment needs. Widths run from 30 to 50, and the other two from 1 to 20.
+- A hanger that's too wide stretches a knit, and then drops it.
+- Tangled hangers don't breed, and hold no clothes.
 - In the dark, hangers breed, then tangle, and then clothes fall. So a newborn can tangle at once,
   but a hanger that drops its garment neither breeds nor tangles that week.
 - Each bare couple has an 80% chance of one young, which hangs between them. A hanger may breed with
@@ -48,11 +40,18 @@
 - The roster's notes describe the night that `close` would bring now, after habit has hung the
   basket. A hanger that habit will dress "gets the" garment, and counts as dressed for the other
   notes. The picture, the basket and `clothes` show things as they are.
+- A whole row of fewer than five empty hangers "may tangle" if its young could make it a crowd. That
+  counts one young for each couple in it after habit, but no more than the rail has room for.
+- `unhang` sets aside any garment that has arrived, wherever it is, until it's hung by hand or the
+  week ends. Nothing else sets one aside. It stays in the basket, scores nothing and still counts
+  among the week's garments. The report lists it apart from those that lacked a hanger.
+- `hang` says "No hanger is free." only if it leaves a garment that isn't set aside.
 - `keep` and `release` on a tangled hanger tie or untie the ribbons of its whole clump.
 - A garment that's hung by hand may go on any untangled hanger, even one with a ribbon.
 - A garment goes back to the basket if it falls, if another takes its hanger, or if its hanger is
   kept or given away. Each one that stayed up has an even chance of being worn, and so going back.
-- Untangling a clump costs one of the week's pulls, and unused pulls are lost. Moving is free.
+- Giving away or untangling a clump costs one of the week's three pulls, however large it is. Unused
+  pulls are lost. Moving is free.
 - Each week scores 1 for each garment that stayed up, less 1 for each knit that was stretched. The
   gown earns 30 more. Stretching does no lasting harm.
 - The final score earns one of five titles, which change at 95, 120, 140 and 165.
