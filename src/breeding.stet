@@ -28,6 +28,15 @@ fn couple_at(places: [Place], at: Size) -> (Hanger, Hanger)? {
   (left, right)
 }
 
+pub fn count_couples(places: [Place]) -> Int {
+  var couples = 0
+  for at in 0..places.size {
+    if couple_at(places, at) is not none { couples += 1 }
+  }
+
+  couples
+}
+
 // Whether the hanger at `at` has a chance of being a parent tonight.
 pub fn may_breed(wardrobe: Rail, at: Size) -> Bool {
   has_mate = couple_at(wardrobe.places, at) is not none

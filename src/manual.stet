@@ -39,7 +39,9 @@ pub fn rules() -> Text {
               born once the rail holds {rail.capacity}. A dressed hanger is a good chaperone.
     Tangles   With {tangling.crowd_size} or more empty hangers in a row, counting newborns, neighbors
               may snag, and curled hooks snag most. A clump can't breed or hold
-              clothes. It moves as one, and comes out as one.
+              clothes. It moves as one, and comes out as one. The roster calls
+              such a row "crowded". A shorter one "may tangle" if tonight's
+              young could bring it up to {tangling.crowd_size}.
     Pulls     You have {game.pulls_a_week} a week. Each gives away a hanger or a whole clump, or
               untangles a clump. Hanging and moving are free.
     Score     Each week, 1 for each garment that stays up, less 1 for each knit

@@ -11,6 +11,7 @@ pub data Outlook {
   fall: Fall?,
   may_breed: Bool,
   is_crowded: Bool,
+  may_become_crowded: Bool,
 }
 
 // `dusk` is the same rail as `now`, once habit has hung the laundry. The night only sees that one.
@@ -23,5 +24,6 @@ pub fn foresee(now: Rail, dusk: Rail) -> List<Outlook> {
     fall: night.fall_from(dusk.places[at]),
     may_breed: breeding.may_breed(dusk, at),
     is_crowded: tangling.is_crowded(dusk.places, at),
+    may_become_crowded: tangling.may_become_crowded(dusk, at),
   })
 }

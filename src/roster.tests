@@ -50,6 +50,31 @@ fn names_with(roster: [Entry], note: Str) -> Set<Text> {
   Set.of(roster.filter(entry => entry.notes.has(note)).map(entry => entry.name))
 }
 
+fn may_tangle_after(seed: Int, lines: [Str]) -> List<Text> {
+  roster_after(seed, lines)
+    .lines()
+    .filter(line => line.contains("may tangle"))
+    .map(line => "{line}")
+}
+
+test "the roster warns of a row of three, but not of a pair" {
+  expect may_tangle_after(1, ["hang", "move g after c", "move h after a", "look"]) == [
+    "Dennis [may breed, may tangle]",
+    "Edith [may breed, may tangle]",
+    "Fergus [may breed, may tangle]",
+  ]
+}
+
+test "with room for one young, the roster only warns of the row of four that habit will leave" {
+  founders = "a b c d e f g h i j k l m"
+  expect may_tangle_after(336, ["keep {founders}", "close", "release {founders}", "look"]) == [
+    "Rufus [in Rufus's clump of 2, may tangle]",
+    "Boris [in Rufus's clump of 2, may tangle]",
+    "Queenie [may breed, may tangle]",
+    "Clara [may breed, may tangle]",
+  ]
+}
+
 // Returns the rest of the note that begins this way.
 fn Entry.note_after(self, prefix: Str) -> Text? {
   note = try @notes.first_where(note => note.starts_with(prefix))
@@ -85,12 +110,16 @@ fn night_with_luck(state: Game, luck: Int) -> Night {
   last_night(closed)
 }
 
-// Those that "may breed" are just those that do, with one luck or another.
-fn check_births(roster: [Entry], state: Game) {
+// Those that "may breed" are just those that do, with one luck or another. None snags unwarned.
+fn check_births_and_snags(roster: [Entry], state: Game) {
   promised = names_with(roster, "may breed")
+  warned = names_with(roster, "crowded").union(names_with(roster, "may tangle"))
+  safe = Set.of(roster.map(entry => entry.name)).difference(warned)
   var parents = Set<Text>()
   for luck in 0..1000 {
-    for birth in night_with_luck(state, luck).births {
+    dark = night_with_luck(state, luck)
+    expect dark.clumps.all(clump => clump.all(member => not safe.has(member.name())))
+    for birth in dark.births {
       parents.add(birth.left.name())
       parents.add(birth.right.name())
     }
@@ -116,7 +145,7 @@ test "the roster describes the night that closing the door would bring" (
     line = playthrough.random_line(edit rng)
     if line == "close" {
       roster = roster_in(session.respond(edit state, "look").text)
-      check_births(roster, state)
+      check_births_and_snags(roster, state)
       check_clothes(roster, state)
       check_crowds(roster)
     }

@@ -51,6 +51,10 @@ test "the help shows how to put each command" {
     .any(line => line.starts_with(verb.usage) and line.ends_with(verb.purpose))
 }
 
+test "the rules explain the roster's warnings" {
+  expect reply_after(["rules"]).contains(each(`"crowded"`, `"may tangle"`))
+}
+
 test "a line that's refused says why" {
   expect reply_after(["give z"]) == `No hanger answers to "z".`
   expect reply_after(["give a b", "give c d"]) == "You have only 1 pull left this week."

@@ -1,5 +1,6 @@
 // How crowded hangers tangle into clumps.
 import random { Rng }
+import ./breeding
 import ./hanger { Hanger }
 import ./rail { Place, Rail }
 import ./garment { Garment }
@@ -7,15 +8,29 @@ import ./garment { Garment }
 // This many empty hangers in a row are a crowd.
 pub const crowd_size = 5
 
-// Tangled hangers count toward a crowd, so a large clump is a danger to its neighbors.
-pub fn is_crowded(places: [Place], at: Size) -> Bool {
+// Returns the whole row of empty places around `at`. A dressed hanger isn't in any.
+fn row_at(places: [Place], at: Size) -> [Place] {
   require at < places.size
 
-  if places[at] is :dressed(_, _) { return false }
+  if places[at] is :dressed(_, _) { return places[at..at] }
   var start = at, end = at + 1
   while start > 0 and places[start - 1].garment() is none { start -= 1 }
   while end < places.size and places[end].garment() is none { end += 1 }
-  places[start..end].sum(place => place.hangers().size) >= crowd_size
+  places[start..end]
+}
+
+// Tangled hangers count toward a crowd, so a large clump is a danger to its neighbors.
+fn head_count(row: [Place]) -> Int { row.sum(place => place.hangers().size) }
+
+pub fn is_crowded(places: [Place], at: Size) -> Bool {
+  head_count(row_at(places, at)) >= crowd_size
+}
+
+// Whether the place at `at` isn't in a crowd yet, but tonight's young could make its row one.
+pub fn may_become_crowded(wardrobe: Rail, at: Size) -> Bool {
+  row = row_at(wardrobe.places, at)
+  room = rail.capacity - wardrobe.hangers().size
+  head_count(row) < crowd_size <= head_count(row) + min(breeding.count_couples(row), room)
 }
 
 // The curled hooks that hold up heavy clothes are also the likeliest to snag.

@@ -49,6 +49,7 @@ fn notes_on(tonight: Outlook) -> List<Text> {
   if tonight.fall is some(fall) { notes.push("WILL FALL: {describe(fall.flaw)}") }
   if tonight.may_breed { notes.push("may breed") }
   if tonight.is_crowded { notes.push("crowded") }
+  if tonight.may_become_crowded { notes.push("may tangle") }
   notes
 }
 

@@ -89,3 +89,28 @@ test "the status line follows the week, the herd, the pulls and the score" {
   state.perform(:give(["a", "e"]))
   expect look(state).starts_with("Week 2 of 16 | 3 of 26 hangers | 1 pull left | score 4\n")
 }
+
+// Returns the initials of the hangers whose last note is "may tangle".
+fn may_tangle(drawing: Str) -> Text {
+  warned =
+    with_no_laundry(rail_of(drawing)).filter(tonight => notes_on(tonight).last() == "may tangle")
+  sketch.initials_of(warned.flat_map(tonight => tonight.place.hangers()))
+}
+
+test may_tangle {
+  "A B"                       => ""
+  "A B C"                     => "ABC"
+  "A B C D"                   => "ABCD"
+  "A B C D E"                 => ""
+  "A B C:tee D E F G:shirt H" => "DEF"
+  "AB C D"                    => "ABCD"
+  "A BC D"                    => ""
+  "ABC D"                     => ""
+}
+
+test "a row only counts the young that the rail has room for" {
+  expect may_tangle("A B C D:tee EFGHIJKLMNOPQRSTUVWX") == "ABC"
+  expect may_tangle("A B C D:tee EFGHIJKLMNOPQRSTUVWXY") == ""
+  expect may_tangle("A B C D E:tee F G H I J:shirt KLMNOPQRSTUVWXY") == "ABCDFGHI"
+  expect may_tangle("A B C D E:tee FGHIJKLMNOPQRSTUVWXYZ") == ""
+}
