@@ -47,7 +47,7 @@ pub fn Game.perform(edit self, chore: Chore) {
   claim chore is :give(_) or is_permutation(@rail.census(), (old @rail).census())
 
   match chore {
-    :hang_laundry => habit.hang_up(edit @rail, @basket())
+    :hang_laundry => habit.hang_up(edit @rail, @laundry())
     :hang(item, name) => @hang(item, @locate(name))
     :unhang(item) => @unhang(item)
     :keep(names) => for at in @locate_all(names) { @rail.tie_ribbon(at) }
@@ -74,11 +74,13 @@ fn Game.hang(edit self, item: Garment, at: Size) {
   if item.arrives > @week() { fail Refusal.not_owned_yet(item) }
   if @rail.places[at] is :clump(_) { fail Refusal.tangled }
   @rail.hang(item, at)
+  @set_aside.retain(other => other != item)
 }
 
 fn Game.unhang(edit self, item: Garment) {
-  if not @rail.holds(item) { fail Refusal.not_hanging(item) }
+  if item.arrives > @week() { fail Refusal.not_hanging(item) }
   @rail.unhang(item)
+  @set_aside.push_unique(item)
 }
 
 fn Game.move(edit self, chosen: [Size], side: Side, anchor: Size) {

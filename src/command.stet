@@ -7,7 +7,7 @@ pub type Command = chore(Chore) | close | look | clothes | drift | rules | help 
 
 pub table Verb | usage: Str                 | purpose: Str {
   hang         | "hang [GARMENT on H]"      | "hang one garment, or all the laundry by habit"
-  unhang       | "unhang GARMENT"           | "put a garment back in the basket"
+  unhang       | "unhang GARMENT"           | "set a garment aside in the basket for this week"
   keep         | "keep H..."                | "tie a ribbon on hangers, so they stay bare"
   release      | "release H..."             | "take their ribbons off"
   move         | "move H... before|after H" | "arrange the rail"

@@ -21,7 +21,8 @@ const spare_founders = 6
 pub data Week {
   night: Night,
   stayed_up: List<Garment>,
-  never_hung: List<Garment>,
+  never_hung: List<Garment>,  // for want of hangers
+  set_aside: List<Garment>,
   herd: List<Shape>,  // as it was when the door opened
 }
 
@@ -30,6 +31,7 @@ pub type Game {
   pub readonly founders: List<Shape>,
   pub readonly history: List<Week> = [],
   pub readonly pulls_left: Size = pulls_a_week,  // for giving away and untangling
+  pub readonly set_aside: List<Garment> = [],    // for this week, out of habit's reach
   register: Register,
   rng: Rng,
 }
@@ -89,12 +91,15 @@ pub fn Game.basket(self) -> List<Garment> {
   owned_in(@week()).filter(item => not @rail.holds(item))
 }
 
+// The part of the basket that habit hangs.
+pub fn Game.laundry(self) -> List<Garment> { @basket().filter(item => not @set_aside.has(item)) }
+
 // Returns the rail as it will be when the door closes, with the rest of the laundry hung by habit.
 fn Game.rail_at_dusk(self) -> Rail {
   claim habit.only_dresses_free(@rail, result)
 
   var dusk = @rail
-  habit.hang_up(edit dusk, @basket())
+  habit.hang_up(edit dusk, @laundry())
   dusk
 }
 
@@ -164,14 +169,14 @@ pub fn Game.end_week(edit self) {
     }
   }
 
-  // Each garment that has arrived is recorded just once, as up, fallen or never hung.
+  // Each garment that has arrived is recorded just once, as up, fallen, never hung or set aside.
   claim every item: Garment {
     @latest().stayed_up.count_of(item) + @latest().night.falls.count(fall => fall.garment == item)
       == dusk.times_hung(item)
   }
 
   claim every item: Garment {
-    @latest().never_hung.count_of(item) + dusk.times_hung(item)
+    @latest().never_hung.count_of(item) + @latest().set_aside.count_of(item) + dusk.times_hung(item)
       == Int(item.arrives <= @history.size)
   }
 
@@ -180,12 +185,14 @@ pub fn Game.end_week(edit self) {
   claim tangling.clumps_hold(old @rail, @rail)
 
   @rail = @rail_at_dusk()
-  never_hung = @basket()
+  never_hung = @laundry()
+  set_aside = @basket().filter(item => @set_aside.has(item))
   events = night.pass(edit @rail, edit @register, edit @rng)
   stayed_up = @rail.garments()
   proof night.stays_up_if_suited(dusk, @rail, stayed_up)
   herd = @rail.hangers().map(member => member.shape)
-  @history.push(Week { night: events, stayed_up, never_hung, herd })
+  @history.push(Week { night: events, stayed_up, never_hung, set_aside, herd })
+  @set_aside = []
   @pulls_left = pulls_a_week
   wear_some(stayed_up, edit @rail, edit @rng)
 }

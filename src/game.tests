@@ -65,7 +65,7 @@ test "a chore that can't be done says why" {
   expect after(:give(["a", "b", "c", "f"])) fails :too_few_pulls(3)
   expect after(:hang(:gown, "b")) fails :not_owned_yet(:gown)
   expect after(:hang(:shirt, "c")) fails :tangled
-  expect after(:unhang(:shirt)) fails :not_hanging(:shirt)
+  expect after(:unhang(:blazer)) fails :not_hanging(:blazer)
   expect after(:untangle("b")) fails :not_tangled
   expect after(:move(["c"], :after, "e")) fails :beside_itself
 }
@@ -88,6 +88,21 @@ test "a kept hanger stays bare until it's released" {
   game.perform(:release(["a"]))
   game.perform(:hang_laundry)
   expect sketch_of(game.rail) == "A:kilt"
+}
+
+test "a garment that's set aside affects the week as one on the chair does" (seed: Int) {
+  var chair = Game.new(seed)
+  chair.perform(:keep(["a", "b", "c", "d", "e", "f", "g", "h"]))
+  chair.perform(:hang_laundry)
+  var aside = copy chair
+  for item in chair.basket() { aside.perform(:unhang(item)) }
+  chair.end_week()
+  aside.end_week()
+
+  week = chair.history[0]
+  expect week.never_hung.size == 2
+  expect aside.history == [Week { ..week, never_hung: [], set_aside: week.never_hung }]
+  expect aside.rail == chair.rail and aside.rng.float() == chair.rng.float()
 }
 
 fn ribbons_in(game: Game) -> Text {

@@ -34,6 +34,8 @@ pub fn rules() -> Text {
               back in the basket. So does about half of the rest, once worn.
     Habit     "hang" and "close" put the laundry on the strongest bare hangers
               that suit it, or else on any. They skip hangers that you "keep".
+              They also skip a garment that you "unhang". It's set aside, and
+              scores nothing, until you hang it yourself or the week ends.
     Breeding  Two bare, untangled neighbors may have one young a week. Its width,
               stiffness and hook fall between theirs, give or take 2. Nothing is
               born once the rail holds {rail.capacity}. A dressed hanger is a good chaperone.

@@ -6,7 +6,7 @@ import ./hanger { Hanger }
 
 // Hangers that are tangled together share a group, which is the number of the first of them.
 data Peg { hanger: Hanger, group: Size, worn: Garment? }
-data Model { pegs: List<Peg>, pulls: Int, week: Int }
+data Model { pegs: List<Peg>, pulls: Int, week: Int, aside: Set<Garment> }
 
 fn model_of(state: Game) -> Model {
   var pegs = List<Peg>()
@@ -16,7 +16,7 @@ fn model_of(state: Game) -> Model {
     }
   }
 
-  Model { pegs, pulls: state.pulls_left, week: state.week() }
+  Model { pegs, pulls: state.pulls_left, week: state.week(), aside: Set.of(state.set_aside) }
 }
 
 fn Model.group_of(self, word: Str) -> Size {
@@ -51,7 +51,7 @@ fn Model.spend(edit self, pulls: Int) {
 fn Model.hang_laundry(edit self) {
   for is_choosy in [true, false] {
     for item in Garment.all.sorted_by(item => -(item.stiffness + item.hook)) {
-      if item.arrives > @week or @holds(item) { continue }
+      if item.arrives > @week or @holds(item) or @aside.has(item) { continue }
       free = @pegs
         .filter(
           peg => peg.worn is none and not peg.hanger.has_ribbon and not @is_tangled(peg.group)
@@ -73,13 +73,15 @@ fn Model.perform(edit self, chore: Chore) {
       if item.arrives > @week { fail Refusal.not_owned_yet(item) }
       if @is_tangled(group) { fail Refusal.tangled }
       @take_down(item)
+      @aside.retain(other => other != item)
       for edit peg in @pegs {
         if peg.group == group { peg.worn = item }
       }
     }
     :unhang(item) => {
-      if not @holds(item) { fail Refusal.not_hanging(item) }
+      if item.arrives > @week { fail Refusal.not_hanging(item) }
       @take_down(item)
+      @aside.add(item)
     }
     :keep(names) | :release(names) => {
       groups = @groups_of(names)
@@ -161,5 +163,6 @@ test "each chore has the model's effect, or is refused for its reason" (
     }
 
     state.end_week()
+    expect state.set_aside.is_empty()
   }
 }

@@ -53,11 +53,10 @@ fn breed_with_care(edit state: Game) {
     if place is :clump(_) { state.perform(:untangle(name_of(place))) }
   }
 
-  state.perform(:release(state.rail.places.map(name_of)))
-  for item in state.rail.places.filter_map(place => place.garment()) {
-    state.perform(:unhang(item))
-  }
-
+  // Keeping a hanger strips it, and leaves its garment for habit to hang again.
+  everyone = state.rail.places.map(name_of)
+  state.perform(:keep(everyone))
+  state.perform(:release(everyone))
   if state.week() < game.last_week { arrange_studs(edit state) }
 }
 

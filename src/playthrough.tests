@@ -46,7 +46,8 @@ fn check_night(dusk: Rail, state: Game) {
     expect week.stayed_up.has(item) == is_suited
   }
 
-  accounted = week.stayed_up + week.never_hung + week.night.falls.map(fall => fall.garment)
+  fallen = week.night.falls.map(fall => fall.garment)
+  accounted = week.stayed_up + week.never_hung + week.set_aside + fallen
   expect accounted.sorted_by(item => Int(item)) == game.owned_in(state.history.size)
 }
 
@@ -129,10 +130,12 @@ test "the rules hold whatever is typed" (seed: Int, typing_seed: Int) {
       check_row(earlier.rail, state)
       check_names(state)
       check_report(reply.text, state)
+      expect Set.of(state.history[state.history.size - 1].set_aside) == Set.of(earlier.set_aside)
     } else {
       check_chore(line, earlier, state)
     }
 
     check_rail(state.rail)
+    expect not state.set_aside.any(item => state.rail.holds(item))
   }
 }

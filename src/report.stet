@@ -7,9 +7,10 @@ import ./hanger { Hanger }
 import ./night { Fall }
 import ./prose
 import ./rail
-import ./view
 
 pub fn name_list(members: [Hanger]) -> Text { prose.list(members.map(member => "{member.name()}")) }
+
+fn garment_list(items: [Garment]) -> Text { prose.list(items.map(item => "{item.name}")) }
 
 fn tell_birth(birth: Birth) -> Text {
   build = birth.young.shape
@@ -39,7 +40,11 @@ fn events(week: Week) -> List<Text> {
   for clump in week.night.clumps { told.push("{name_list(clump)} have tangled into a clump.") }
   for fall in week.night.falls { told.push(tell_fall(fall)) }
   if not week.never_hung.is_empty() {
-    told.push("For want of hangers, the {view.garment_list(week.never_hung)} lay on a chair.")
+    told.push("For want of hangers, the {garment_list(week.never_hung)} lay on a chair.")
+  }
+
+  if not week.set_aside.is_empty() {
+    told.push("You left the {garment_list(week.set_aside)} in the basket.")
   }
 
   if week.herd.size == rail.capacity {

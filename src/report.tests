@@ -13,18 +13,27 @@ test "a week's report tells of births, clumps, falls and unhung clothes" {
     falls: [Fall { garment: :sweater, hanger: named(3), flaw: :too_wide }],
   }
 
-  expect events(Week { night: dark, stayed_up: [], never_hung: [:tee, :kilt], herd: [] }) == [
+  week = Week {
+    night: dark,
+    stayed_up: [],
+    never_hung: [:tee, :kilt],
+    set_aside: [:shirt],
+    herd: [],
+  }
+
+  expect events(week) == [
     "Agnes and Boris had Clara: width 42, stiffness 10, hook 9.",
     "Agnes, Clara and Boris have tangled into a clump.",
     "Dennis stretched the sweater until it grew horns and oozed to the floor (width 42, needs 37-41).",
     "For want of hangers, the tee and kilt lay on a chair.",
+    "You left the shirt in the basket.",
   ]
 }
 
 test "the report explains why a full rail has stopped breeding" {
   herd = List.filled(each(25, 26), named(0).shape)
   still = Night { births: [], clumps: [], falls: [] }
-  news = events(Week { night: still, stayed_up: [], never_hung: [], herd })
+  news = events(Week { night: still, stayed_up: [], never_hung: [], set_aside: [], herd })
   expect news[0].starts_with(
     if herd.size == 26 { "The rail is full." } else { "Nothing has moved." }
   )

@@ -53,7 +53,7 @@ fn obey(edit state: Game, order: Command) -> Reply {
 
 fn close_door(edit state: Game) -> Reply {
   // The week would hang the laundry anyway, but the player needs to hear where it went.
-  laundry = state.basket()
+  laundry = state.laundry()
   state.perform(:hang_laundry)
   var pages = List<Text>(), hung = List<Text>()
   for place in state.rail.places {
@@ -90,8 +90,11 @@ fn confirm(chore: Chore, earlier: Game, state: Game) -> Text {
   }
 
   lines.push(view.picture(state.rail))
-  if chore is :hang_laundry or state.basket() != earlier.basket() { lines.push(view.basket(state)) }
-  if chore is :hang_laundry and not state.basket().is_empty() { lines.push("No hanger is free.") }
+  if chore is :hang_laundry | :unhang(_) or state.basket() != earlier.basket() {
+    lines.push(view.basket(state))
+  }
+
+  if chore is :hang_laundry and not state.laundry().is_empty() { lines.push("No hanger is free.") }
   lines.join("\n")
 }
 

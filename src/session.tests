@@ -61,7 +61,7 @@ test "a line that's refused says why" {
   expect reply_after(["hang gown on a"]) == "The gown doesn't arrive until week 16."
   expect reply_after(["move a"]) == "Put it like this: move H... before|after H"
   expect reply_after(["give a b c", "give d"]) == "You have no pulls left this week."
-  expect reply_after(["unhang tee"]) == "The tee isn't on the rail."
+  expect reply_after(["unhang gown"]) == "The gown isn't on the rail."
   expect reply_after(["unhang sock"]) == `You own no "sock". Type "clothes" for the list.`
   expect reply_on("A BC", "hang tee on c") == "That hanger is in a clump. Untangle it first."
   expect reply_on("A BC", "untangle a") == "That hanger isn't tangled."
@@ -71,11 +71,60 @@ test "a line that's refused says why" {
 }
 
 test "closing the door says where the last of the laundry went" {
-  expect reply_after(["hang", "unhang kilt", "close"])
+  expect reply_after(["hang", "keep m", "release m", "close"])
     .starts_with("Out of habit, you hang the kilt on Mabel.\n")
   expect reply_on("A B:tee C", "close")
     .starts_with("Out of habit, you hang the kilt on Agnes and the sweater on Clara.\n")
   expect reply_after(["hang", "close"]).starts_with("--- Week 1, in the dark ---\n")
+}
+
+test "what's unhung stays in the basket through hang and close, for that week alone" {
+  typed: List<Str> = ["hang", "unhang cardigan", "unhang sweater", "hang"]
+  expect reply_after(typed[..2]).ends_with("|#|\nIn the basket: cardigan (set aside).")
+  expect reply_after(typed)
+    .ends_with("In the basket: cardigan (set aside) and sweater (set aside).")
+
+  page = reply_after(typed + ["close"])
+  expect page.starts_with("--- Week 1, in the dark ---\n* Clara and Dennis had Percy")
+  expect page.contains("a clump.\n* You left the cardigan and sweater in the basket.\n\n")
+  expect page.contains("5 of 7 garments stayed up, and the week scores 5.")
+  expect page.contains("Ida         40     10    10  gets the cardigan\n")
+  expect page.contains("In the basket: tee, shirt, flannel, cardigan and sweater.")
+}
+
+test "unhanging what's in the basket, even twice, shows the picture and the basket" {
+  reply = reply_after(List.filled(each(1, 2), "unhang kilt"))
+  expect reply == """
+    {view.picture(Game.new(1).rail)}
+    In the basket: tee, blouse, shirt, flannel, cardigan, sweater and kilt (set
+    aside).
+    """
+  expect reply_after(["unhang kilt", "clothes"]) == reply_after(["clothes"])
+}
+
+test "hanging by hand ends the setting aside, unless it's refused" {
+  page = reply_after([
+    "unhang kilt", "unhang kilt", "unhang tee", "hang tee on z", "hang kilt on a", "keep a", "look",
+  ])
+  expect page.contains("gets the kilt") and not page.contains("gets the tee")
+  expect page.contains(
+    "basket: tee (set aside), blouse, shirt, flannel, cardigan, sweater and\nkilt."
+  )
+}
+
+test "what's set aside is told apart from what lacks a hanger, in the basket's order" {
+  typed: List<Str> = ["keep a b c d e f g h i j k", "unhang kilt", "unhang tee", "hang"]
+  expect reply_after(typed).ends_with("shirt, flannel and kilt (set aside).\nNo hanger is free.")
+  expect reply_after(typed + ["close"]).contains("""
+    * For want of hangers, the blouse, shirt and flannel lay on a chair.
+    * You left the tee and kilt in the basket.
+
+    2 of 7 garments stayed up, and the week scores 2.
+    """)
+}
+
+test "the help and the rules tell of setting aside" {
+  expect reply_after([each("help", "rules")]).contains(" aside")
 }
 
 test "the sixteenth close ends the game" {

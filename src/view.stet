@@ -73,12 +73,13 @@ fn roster(outlooks: [Outlook]) -> Text {
   unicode.format_table(rows, [:left, :right, :right, :right])
 }
 
-pub fn garment_list(items: [Garment]) -> Text { prose.list(items.map(item => "{item.name}")) }
-
 pub fn basket(state: Game) -> Text {
-  laundry = state.basket()
-  if laundry.is_empty() { return "The basket is empty." }
-  prose.wrap("In the basket: {garment_list(laundry)}.")
+  labels = state.basket().map(item => {
+    if state.set_aside.has(item) { "{item.name} (set aside)" } else { "{item.name}" }
+  })
+
+  if labels.is_empty() { return "The basket is empty." }
+  prose.wrap("In the basket: {prose.list(labels)}.")
 }
 
 pub fn look(state: Game) -> Text {
