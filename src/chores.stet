@@ -46,6 +46,20 @@ pub fn Game.perform(edit self, chore: Chore) {
   // Every other chore leaves the same hangers on the rail, with the same names and shapes.
   claim chore is :give(_) or is_permutation(@rail.census(), (old @rail).census())
 
+  // Any garment that has arrived can be unhung.
+  claim if chore is :unhang(item) { succeeds == (item.arrives <= @week()) }
+
+  // Only unhanging sets a garment aside, and only hanging it by hand undoes that.
+  claim if succeeds {
+    every item: Garment {
+      @set_aside.has(item) == match chore {
+        :unhang(named) if named == item => true
+        :hang(named, _) if named == item => false
+        else => (old @set_aside).has(item)
+      }
+    }
+  }
+
   match chore {
     :hang_laundry => habit.hang_up(edit @rail, @laundry())
     :hang(item, name) => @hang(item, @locate(name))

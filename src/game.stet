@@ -41,6 +41,10 @@ pub type Game {
   claim every item: Garment {
     @rail.times_hung(item) <= if item.arrives <= @history.size + 1 { 1 } else { 0 }
   }
+  // A garment that's set aside is in the basket, so neither habit nor anything else has hung it.
+  claim every item in @set_aside {
+    @rail.times_hung(item) == 0 and item.arrives <= @history.size + 1
+  }
 
 // Each of the first garments has a hanger that suits it, and the spares are poor things.
 fn draw_founders(edit rng: Rng) -> List<Shape> {
@@ -179,6 +183,11 @@ pub fn Game.end_week(edit self) {
     @latest().never_hung.count_of(item) + @latest().set_aside.count_of(item) + dusk.times_hung(item)
       == Int(item.arrives <= @history.size)
   }
+
+  // What was set aside spends the night in the basket, and is plain laundry again afterward.
+  claim every item in old @set_aside { dusk.times_hung(item) == 0 }
+  claim every item: Garment { @latest().set_aside.has(item) == (old @set_aside).has(item) }
+  claim @set_aside.is_empty()
 
   // The clumps that are recorded are those that formed or grew, and none has come apart.
   claim @latest().night.clumps == tangling.new_clumps((old @rail).clumps(), @rail.clumps())
