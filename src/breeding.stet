@@ -53,7 +53,9 @@ spec fn young_with_letter(cradles: [Birth?], letter: Int) -> Int {
 fn conceive(dusk: Rail, edit register: Register, edit rng: Rng) -> List<Birth?> {
   claim result.size == dusk.places.size
   claim every at, cradle in result {
-    if cradle is some(birth) { is_born_at(birth, dusk.places, at) }
+    if cradle is some(birth) {
+      is_born_at(birth, dusk.places, at) and dusk.census().size < rail.capacity
+    }
   }
 
   // Each young has an initial that nobody else has.
@@ -87,6 +89,7 @@ fn conceive(dusk: Rail, edit register: Register, edit rng: Rng) -> List<Birth?> 
 // Each couple may have one young, which hangs between them.
 pub fn breed(edit wardrobe: Rail, edit register: Register, edit rng: Rng) -> List<Birth> {
   claim every birth in result { is_born_of_neighbors(birth, old wardrobe.places) }
+  claim result.is_empty() or (old wardrobe).census().size < rail.capacity
 
   // The rail gains these young and nothing else, and it loses nothing.
   claim every place: Place {

@@ -108,7 +108,12 @@ fn Game.rail_at_dusk(self) -> Rail {
 }
 
 // Says what closing the door now would bring, place by place.
-pub fn Game.tonight(self) -> List<Outlook> { outlook.foresee(@rail, @rail_at_dusk()) }
+pub fn Game.tonight(self) -> List<Outlook> {
+  claim result.map(tonight => tonight.place) == @rail.places
+  claim outlook.foretells_hanging(result, @rail_at_dusk())
+
+  outlook.foresee(@rail, @rail_at_dusk())
+}
 
 // About half of the clothes get worn, and so make up the next week's laundry.
 fn wear_some(clothes: [Garment], edit wardrobe: Rail, edit rng: Rng) {
@@ -192,6 +197,11 @@ pub fn Game.end_week(edit self) {
   // The clumps that are recorded are those that formed or grew, and none has come apart.
   claim @latest().night.clumps == tangling.new_clumps((old @rail).clumps(), @rail.clumps())
   claim tangling.clumps_hold(old @rail, @rail)
+
+  // The night goes as the roster said that it would.
+  spec foreseen = (old self).tonight()
+  claim outlook.foretells_falls(foreseen, @latest().night)
+  claim outlook.warns_of_births(foreseen, @latest().night)
 
   @rail = @rail_at_dusk()
   never_hung = @laundry()

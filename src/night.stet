@@ -26,12 +26,16 @@ pub spec fn only_suited_stay_up(dusk: Rail, dawn: Rail) -> Bool {
   }
 }
 
-// A fall is reported exactly when a garment has left its hanger, and it blames a real flaw.
+// A fall is reported exactly when a garment has left its hanger, and it blames its first flaw.
 pub spec fn are_the_falls(falls: [Fall], dusk: Rail, dawn: Rail) -> Bool {
   (every holder: Hanger, item: Garment {
     (any fall in falls { fall.hanger == holder and fall.garment == item })
       == (dusk.places.has(:dressed(holder, item)) and not dawn.places.has(:dressed(holder, item)))
-  }) and every fall in falls { garment.has_flaw(fall.hanger.shape, fall.garment, fall.flaw) }
+  })
+    and every fall in falls {
+      garment.has_flaw(fall.hanger.shape, fall.garment, fall.flaw)
+        and fall.garment.flaw_in(fall.hanger.shape) == fall.flaw
+    }
 }
 
 // Each garment that was hanging either still hangs, or is reported once as fallen.
@@ -68,6 +72,7 @@ fn drop_unsuited(edit wardrobe: Rail) -> List<Fall> {
 pub fn pass(edit wardrobe: Rail, edit register: Register, edit rng: Rng) -> Night {
   // Only hangers that were left bare and side by side breed, and their young take after them.
   claim every birth in result.births { breeding.is_born_of_neighbors(birth, old wardrobe.places) }
+  claim result.births.is_empty() or (old wardrobe).census().size < rail.capacity
 
   claim only_suited_stay_up(old wardrobe, wardrobe)
 

@@ -1,7 +1,9 @@
 // What closing the door would bring for each place on the rail.
-import ./breeding
+import ./breeding { Birth }
 import ./garment { Garment }
-import ./night { Fall }
+import ./habit
+import ./hanger { Hanger }
+import ./night { Fall, Night }
 import ./rail { Place, Rail }
 import ./tangling
 
@@ -16,7 +18,18 @@ pub data Outlook {
 
 // `dusk` is the same rail as `now`, once habit has hung the laundry. The night only sees that one.
 pub fn foresee(now: Rail, dusk: Rail) -> List<Outlook> {
-  require now.places.size == dusk.places.size
+  proved require habit.only_dresses_free(now, dusk)
+  claim every fall: Fall {
+    (any said in result { said.fall == fall })
+      == (dusk.places.has(:dressed(fall.hanger, fall.garment))
+        and fall.garment.flaw_in(fall.hanger.shape) == fall.flaw)
+  }
+
+  claim every birth: Birth {
+    if breeding.is_born_of_neighbors(birth, dusk.places) and dusk.census().size < rail.capacity {
+      says_may_breed(result, birth.left) and says_may_breed(result, birth.right)
+    }
+  }
 
   List.filled_by(now.places.size, at => Outlook {
     place: now.places[at],
@@ -26,4 +39,31 @@ pub fn foresee(now: Rail, dusk: Rail) -> List<Outlook> {
     is_crowded: tangling.is_crowded(dusk.places, at),
     may_become_crowded: tangling.may_become_crowded(dusk, at),
   })
+}
+
+// Each hanger gets the garment that it was said to, and every other place stays as it was.
+pub spec fn foretells_hanging(foreseen: [Outlook], dusk: Rail) -> Bool {
+  foreseen.size == dusk.places.size and every at, said in foreseen {
+    match said.gets {
+      some(item) => said.place is :bare(holder) and dusk.places[at] == :dressed(holder, item)
+      none => dusk.places[at] == said.place
+    }
+  }
+}
+
+// Just the garments that were said to fall do, from those hangers and for those flaws.
+pub spec fn foretells_falls(foreseen: [Outlook], dark: Night) -> Bool {
+  every fall: Fall {
+    dark.falls.has(fall) == any said in foreseen { said.fall == fall }
+  }
+}
+
+spec fn says_may_breed(foreseen: [Outlook], parent: Hanger) -> Bool {
+  any said in foreseen { said.place == :bare(parent) and said.may_breed }
+}
+
+pub spec fn warns_of_births(foreseen: [Outlook], dark: Night) -> Bool {
+  every birth in dark.births {
+    says_may_breed(foreseen, birth.left) and says_may_breed(foreseen, birth.right)
+  }
 }
