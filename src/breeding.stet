@@ -2,6 +2,7 @@
 import random { Rng }
 import ./hanger { Hanger, Register, count_with_letter }
 import ./rail { Place, Rail }
+import ./rows
 import ./shape
 import ./garment { Garment }
 
@@ -29,8 +30,12 @@ fn couple_at(places: [Place], at: Size) -> (Hanger, Hanger)? {
 }
 
 pub fn count_couples(places: [Place]) -> Int {
+  claim result == rows.couples(places, places.size)
+
   var couples = 0
   for at in 0..places.size {
+    invariant couples == rows.couples(places, at)
+
     if couple_at(places, at) is not none { couples += 1 }
   }
 
@@ -58,6 +63,8 @@ fn conceive(dusk: Rail, edit register: Register, edit rng: Rng) -> List<Birth?> 
     }
   }
 
+  claim result.count(cradle => cradle is not none) <= max(rail.capacity - dusk.census().size, 0)
+
   // Each young has an initial that nobody else has.
   claim every letter: Int {
     young_with_letter(result, letter)
@@ -70,6 +77,8 @@ fn conceive(dusk: Rail, edit register: Register, edit rng: Rng) -> List<Birth?> 
   var cradles: List<Birth?> = List.filled(dusk.places.size, none)
   var herd = dusk.hangers()
   for at in turns {
+    invariant cradles.count(cradle => cradle is not none) + dusk.census().size <= herd.size
+    invariant herd.size <= max(rail.capacity, dusk.census().size)
     invariant every letter: Int {
       young_with_letter(cradles, letter) + min(count_with_letter(dusk.census(), letter), 1)
         <= min(count_with_letter(herd, letter), 1)
@@ -110,6 +119,17 @@ pub fn breed(edit wardrobe: Rail, edit register: Register, edit rng: Rng) -> Lis
     hanger.has_unique_initials(wardrobe.census())
   }
 
+  // No hanger changes its row, and a row only grows by the young of its own couples.
+  claim every row: Int {
+    rows.heads(wardrobe.places, row) <= rows.most_heads(old wardrobe, row)
+  }
+
+  claim every row: Int, member: Hanger {
+    if rows.has(wardrobe.places, row, member) {
+      rows.has(old wardrobe.places, row, member) or any birth in result { birth.young == member }
+    }
+  }
+
   cradles = conceive(wardrobe, edit register, edit rng)
   var places = List<Place>(), births = List<Birth>()
   for at, place in wardrobe.places {
@@ -121,11 +141,29 @@ pub fn breed(edit wardrobe: Rail, edit register: Register, edit rng: Rng) -> Lis
           + young_with_letter(cradles[..at], letter)
     }
 
+    invariant births.size == cradles[..at].count(cradle => cradle is not none)
+    invariant rows.number_after(places) == rows.number_after(wardrobe.places[..at])
+    invariant every row: Int {
+      rows.heads(places, row) - rows.heads(wardrobe.places[..at], row)
+        <= min(rows.couples_in(wardrobe.places, row, at), births.size)
+    }
+
+    invariant every row: Int, member: Hanger {
+      if rows.has(places, row, member) {
+        rows.has(wardrobe.places[..at], row, member)
+          or any birth in births { birth.young == member }
+      }
+    }
+
+    prove wardrobe.places[..at + 1] == wardrobe.places[..at] + [place]
+    proof rows.add_place(wardrobe.places[..at], place)
+    proof rows.add_place(places, place)
     proof rail.count_one_more_place(wardrobe.places[..at], place)
     proof rail.count_one_more_place(places, place)
     places.push(place)
     if cradles[at] is some(birth) {
       proof rail.count_one_more_place(places, :bare(birth.young))
+      proof rows.add_place(places, :bare(birth.young))
       places.push(:bare(birth.young))
       births.push(birth)
     }

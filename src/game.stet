@@ -202,6 +202,7 @@ pub fn Game.end_week(edit self) {
   spec foreseen = (old self).tonight()
   claim outlook.foretells_falls(foreseen, @latest().night)
   claim outlook.warns_of_births(foreseen, @latest().night)
+  claim outlook.warns_of_snags(foreseen, @latest().night)
 
   @rail = @rail_at_dusk()
   never_hung = @laundry()

@@ -91,6 +91,14 @@ pub fn pass(edit wardrobe: Rail, edit register: Register, edit rng: Rng) -> Nigh
 
   claim tangling.clumps_hold(old wardrobe, wardrobe)
 
+  // Newborns aside, a hanger only snags if its row was a crowd or could breed into one.
+  claim every clump in result.clumps {
+    every member in clump {
+      tangling.is_at_risk(old wardrobe, member)
+        or any birth in result.births { birth.young == member }
+    }
+  }
+
   claim if hanger.has_unique_initials((old wardrobe).census()) {
     hanger.has_unique_initials(wardrobe.census())
   }

@@ -31,6 +31,10 @@ pub fn foresee(now: Rail, dusk: Rail) -> List<Outlook> {
     }
   }
 
+  claim every member: Hanger {
+    if tangling.is_at_risk(dusk, member) { says_may_snag(result, member) }
+  }
+
   List.filled_by(now.places.size, at => Outlook {
     place: now.places[at],
     gets: if now.places[at] is :bare(_) { dusk.places[at].garment() } else { none },
@@ -65,5 +69,20 @@ spec fn says_may_breed(foreseen: [Outlook], parent: Hanger) -> Bool {
 pub spec fn warns_of_births(foreseen: [Outlook], dark: Night) -> Bool {
   every birth in dark.births {
     says_may_breed(foreseen, birth.left) and says_may_breed(foreseen, birth.right)
+  }
+}
+
+spec fn says_may_snag(foreseen: [Outlook], member: Hanger) -> Bool {
+  any said in foreseen {
+    said.place.has(member) and (said.is_crowded or said.may_become_crowded)
+  }
+}
+
+// A newborn wasn't on the roster, so it had no warning.
+pub spec fn warns_of_snags(foreseen: [Outlook], dark: Night) -> Bool {
+  every clump in dark.clumps {
+    every member in clump {
+      says_may_snag(foreseen, member) or any birth in dark.births { birth.young == member }
+    }
   }
 }

@@ -3,6 +3,7 @@ import random { Rng }
 import ./breeding
 import ./hanger { Hanger }
 import ./rail { Place, Rail }
+import ./rows
 import ./garment { Garment }
 
 // This many empty hangers in a row are a crowd.
@@ -11,16 +12,29 @@ pub const crowd_size = 5
 // Returns the whole row of empty places around `at`. A dressed hanger isn't in any.
 fn row_at(places: [Place], at: Size) -> [Place] {
   require at < places.size
+  spec row = rows.number_after(places[..at])
+  claim if places[at] is :dressed(_, _) {
+    result.is_empty()
+  } else {
+    result.sum(place => place.members().size) == rows.heads(places, row)
+      and rows.couples(result, result.size) == rows.couples_in(places, row, places.size)
+  }
 
   if places[at] is :dressed(_, _) { return places[at..at] }
   var start = at, end = at + 1
   while start > 0 and places[start - 1].garment() is none { start -= 1 }
   while end < places.size and places[end].garment() is none { end += 1 }
+  proof rows.has_own_number(places, start, end, at)
+  proof rows.count_whole(places, start, end, places.size)
   places[start..end]
 }
 
 // Tangled hangers count toward a crowd, so a large clump is a danger to its neighbors.
-fn head_count(row: [Place]) -> Int { row.sum(place => place.hangers().size) }
+fn head_count(row: [Place]) -> Int {
+  claim result == row.sum(place => place.members().size)
+
+  row.sum(place => place.hangers().size)
+}
 
 pub fn is_crowded(places: [Place], at: Size) -> Bool {
   head_count(row_at(places, at)) >= crowd_size
@@ -45,6 +59,8 @@ fn snags(places: [Place], at: Size, edit rng: Rng) -> Bool {
     0 < at < places.size
       and places[at - 1] is not :dressed(_, _)
       and places[at] is not :dressed(_, _)
+      and rows.heads(places, rows.number_after(places[..at - 1])) >= crowd_size
+      and rows.heads(places, rows.number_after(places[..at])) >= crowd_size
   }
 
   at > 0
@@ -71,6 +87,23 @@ pub spec fn clumps_hold(dusk: Rail, dawn: Rail) -> Bool {
   }
 }
 
+pub spec fn is_in_crowd(places: [Place], member: Hanger) -> Bool {
+  any row: Int {
+    rows.has(places, row, member) and rows.heads(places, row) >= crowd_size
+  }
+}
+
+// Whether the hanger's row is a crowd, or could breed into one.
+pub spec fn is_at_risk(dusk: Rail, member: Hanger) -> Bool {
+  any row: Int {
+    rows.has(dusk.places, row, member) and rows.most_heads(dusk, row) >= crowd_size
+  }
+}
+
+spec fn is_from_crowd(places: [Place], place: Place) -> Bool {
+  every member in place.members() { is_in_crowd(places, member) }
+}
+
 // Returns the clumps that formed or grew.
 pub fn tangle(edit wardrobe: Rail, edit rng: Rng) -> List<List<Hanger>> {
   // Every hanger keeps its position, and the dressed ones stay as they are.
@@ -86,6 +119,11 @@ pub fn tangle(edit wardrobe: Rail, edit rng: Rng) -> List<List<Hanger>> {
   claim every item: Garment { wardrobe.times_hung(item) == (old wardrobe).times_hung(item) }
   claim result == new_clumps((old wardrobe).clumps(), wardrobe.clumps())
   claim clumps_hold(old wardrobe, wardrobe)
+
+  // Only crowds tangle.
+  claim every clump in result {
+    every member in clump { is_in_crowd(old wardrobe.places, member) }
+  }
 
   var places = List<Place>()
   for at, place in wardrobe.places {
@@ -113,11 +151,21 @@ pub fn tangle(edit wardrobe: Rail, edit rng: Rng) -> List<List<Hanger>> {
       }
     }
 
+    invariant every done in places {
+      wardrobe.places.has(done) or is_from_crowd(wardrobe.places, done)
+    }
+
+    invariant if places.last() is some(last) {
+      at > 0 and (last == wardrobe.places[at - 1] or is_from_crowd(wardrobe.places, last))
+    }
+
     spec so_far = places
     prove wardrobe.places[..at + 1] == wardrobe.places[..at] + [place]
     if snags(wardrobe.places, at, edit rng) {
       caught = places.pop() else panic("the first place has nothing to snag")
       prove so_far == places + [caught] and caught is not :dressed(_, _)
+      proof crowded_place(wardrobe.places, at - 1)
+      proof crowded_place(wardrobe.places, at)
       places.push(:clump(caught.hangers() + place.hangers()))
     } else {
       places.push(place)
@@ -138,5 +186,15 @@ proof fn changed_places_are_new_clumps(dusk: Rail, places: [Place]) {
   if places.last() is some(last) {
     changed_places_are_new_clumps(dusk, places[..places.size - 1])
     prove if last is :clump(clump) { dusk.places.has(last) == dusk.clumps().has(clump) }
+  }
+}
+
+proof fn crowded_place(places: [Place], at: Size) {
+  require at < places.size, places[at] is not :dressed(_, _)
+  require rows.heads(places, rows.number_after(places[..at])) >= crowd_size
+  claim is_from_crowd(places, places[at])
+
+  prove every member in places[at].members() {
+    rows.has(places, rows.number_after(places[..at]), member)
   }
 }
