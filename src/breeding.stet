@@ -34,8 +34,6 @@ pub fn count_couples(places: [Place]) -> Int {
 
   var couples = 0
   for at in 0..places.size {
-    invariant couples == rows.couples(places, at)
-
     if couple_at(places, at) is not none { couples += 1 }
   }
 
@@ -63,6 +61,7 @@ fn conceive(dusk: Rail, edit register: Register, edit rng: Rng) -> List<Birth?> 
     }
   }
 
+  // There are no more young than the rail has room for.
   claim result.count(cradle => cradle is not none) <= max(rail.capacity - dusk.census().size, 0)
 
   // Each young has an initial that nobody else has.
@@ -78,7 +77,6 @@ fn conceive(dusk: Rail, edit register: Register, edit rng: Rng) -> List<Birth?> 
   var herd = dusk.hangers()
   for at in turns {
     invariant cradles.count(cradle => cradle is not none) + dusk.census().size <= herd.size
-    invariant herd.size <= max(rail.capacity, dusk.census().size)
     invariant every letter: Int {
       young_with_letter(cradles, letter) + min(count_with_letter(dusk.census(), letter), 1)
         <= min(count_with_letter(herd, letter), 1)
@@ -148,22 +146,12 @@ pub fn breed(edit wardrobe: Rail, edit register: Register, edit rng: Rng) -> Lis
         <= min(rows.couples_in(wardrobe.places, row, at), births.size)
     }
 
-    invariant every row: Int, member: Hanger {
-      if rows.has(places, row, member) {
-        rows.has(wardrobe.places[..at], row, member)
-          or any birth in births { birth.young == member }
-      }
-    }
-
     prove wardrobe.places[..at + 1] == wardrobe.places[..at] + [place]
-    proof rows.add_place(wardrobe.places[..at], place)
-    proof rows.add_place(places, place)
     proof rail.count_one_more_place(wardrobe.places[..at], place)
     proof rail.count_one_more_place(places, place)
     places.push(place)
     if cradles[at] is some(birth) {
       proof rail.count_one_more_place(places, :bare(birth.young))
-      proof rows.add_place(places, :bare(birth.young))
       places.push(:bare(birth.young))
       births.push(birth)
     }

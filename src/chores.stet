@@ -108,6 +108,12 @@ fn Game.spend_pulls(edit self, count: Size) {
 }
 
 fn Game.give(edit self, names: [Text]) {
+  // This keeps the proof of `perform` quick.
+  claim if succeeds {
+    @rail.places
+      == (old @rail.places).filter(place => not names.any(name => place.has_hanger(name)))
+  }
+
   prove every name in names { @rail.places.count(place => place.has_hanger(name)) <= 1 } by {
     rail.name_picks_one_place(@rail, name)
   }

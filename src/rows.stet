@@ -43,24 +43,7 @@ pub spec fn most_heads(dusk: Rail, row: Int) -> Int {
   heads(dusk.places, row) + min(couples_in(dusk.places, row, dusk.places.size), room)
 }
 
-pub proof fn add_place(places: [Place], place: Place) {
-  spec is_empty = place is not :dressed(_, _)
-  claim every row: Int {
-    heads(places + [place], row)
-      == heads(places, row)
-        + if is_empty and row == number_after(places) { place.members().size } else { 0 }
-  }
-
-  claim every row: Int, member: Hanger {
-    has(places + [place], row, member)
-      == (has(places, row, member)
-        or (is_empty and row == number_after(places) and place.has(member)))
-  }
-
-  prove every at in 0..=places.size { (places + [place])[..at] == places[..at] }
-  prove is_in(places + [place], places.size, number_after(places)) == is_empty
-}
-
+// Whether `start..end` is one row, from end to end.
 pub spec fn is_whole(places: [Place], start: Int, end: Int) -> Bool {
   0 <= start < end <= places.size
     and (start == 0 or places[start - 1] is :dressed(_, _))
@@ -68,18 +51,10 @@ pub spec fn is_whole(places: [Place], start: Int, end: Int) -> Bool {
     and every at in start..end { places[at] is not :dressed(_, _) }
 }
 
+// No place outside a row has its number.
 pub proof fn has_own_number(places: [Place], start: Int, end: Int, at: Int) {
   require is_whole(places, start, end), 0 <= at < places.size
   claim is_in(places, at, number_after(places[..start])) == (start <= at < end)
-
-  if at < start {
-    prove places[..start] == places[..at] + places[at..start - 1] + [places[start - 1]]
-  } else if at <= end {
-    prove places[..at] == places[..start] + places[start..at]
-    prove number_after(places[start..at]) == 0
-  } else {
-    prove places[..at] == places[..start] + places[start..end] + [places[end]] + places[end + 1..at]
-  }
 }
 
 // Counting a row by its number, as far as `upto`, is the same as counting along its places.
@@ -94,6 +69,5 @@ pub proof fn count_whole(places: [Place], start: Int, end: Int, upto: Int) {
   if upto > 0 {
     count_whole(places, start, end, upto - 1)
     has_own_number(places, start, end, upto - 1)
-    prove places[..upto][..upto - 1] == places[..upto - 1]
   }
 }

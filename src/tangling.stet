@@ -193,8 +193,4 @@ proof fn crowded_place(places: [Place], at: Size) {
   require at < places.size, places[at] is not :dressed(_, _)
   require rows.heads(places, rows.number_after(places[..at])) >= crowd_size
   claim is_from_crowd(places, places[at])
-
-  prove every member in places[at].members() {
-    rows.has(places, rows.number_after(places[..at]), member)
-  }
 }
