@@ -11,6 +11,9 @@ hang your clothes on the best ones, the worst ones multiply.
 Type one command on each line, and call a hanger by its name or its initial. `help` lists the
 commands, and `rules` explains breeding, tangles and the score. A game isn't saved.
 
+The roster's notes say what `close` would do now, once habit has hung the basket. To keep a garment
+out of habit's reach for the week, `unhang` it.
+
 Here is a first week with seed 1. It pairs off two good hangers, hangs the laundry, moves a dressed
 hanger in to keep the riffraff away from them, and gives three bad ones away:
 
@@ -32,6 +35,9 @@ The report begins:
 All through a game:
 - No two hangers share an initial, and there's always a free one for a newborn.
 - Each garment that has arrived is in the basket or on just one hanger. The others are in neither.
+- A garment that's set aside is in the basket, so habit never hangs it. `unhang` sets aside any
+  garment that has arrived, and nothing else does. That lasts just until you hang it by hand or the
+  week ends.
 
 While the door is open:
 - Giving a hanger away removes its whole clump, and leaves the rest of the rail as it was. A name
@@ -52,7 +58,16 @@ Over each week, from the hanging by habit to the wearing of clothes afterward:
 - A clump may grow, but it never comes apart.
 - The week's record has just the births, falls and new or grown clumps that happened, and the herd
   as it ended up. Each fall is blamed on a flaw that its hanger has. Each garment that you own is
-  recorded once, as up, fallen or never hung. Putting that record into words is only tested.
+  recorded once, as up, fallen, never hung or set aside. Putting that record into words is only
+  tested.
+
+If you close the door straight after reading the roster:
+- Each "gets the" comes true, and habit hangs nothing else.
+- Just the garments marked "WILL FALL" fall, each for the flaw that was given.
+- No listed hanger breeds unless it said "may breed", or snags unless it said "crowded" or "may
+  tangle". That those three notes appear only where they should is only tested.
+
+Those are proved of the facts behind the notes. Putting them into words is only tested.
 
 The proofs are about commands that finish. They don't show that the game never crashes.
 
