@@ -108,10 +108,16 @@ fn Game.spend_pulls(edit self, count: Size) {
 }
 
 fn Game.give(edit self, names: [Text]) {
-  // This keeps the proof of `perform` quick.
+  // These two keep the proof of `perform` quick.
   claim if succeeds {
     @rail.places
       == (old @rail.places).filter(place => not names.any(name => place.has_hanger(name)))
+  }
+
+  claim if succeeds {
+    every name in names {
+      (old @rail.places).count(place => place.has_hanger(name)) == 1
+    }
   }
 
   prove every name in names { @rail.places.count(place => place.has_hanger(name)) <= 1 } by {
