@@ -8,7 +8,8 @@ None.
 2. A young hanger's width, stiffness and hook are each within 2 of its parents' range.
 3. A garment stays up if its hanger suits it, and never otherwise.
 4. Pulling out a tangled hanger brings out its whole clump, and nothing else.
-5. No hanger appears unless it's born or vanishes unless I give it away, and I never lose a garment.
+5. Trades aside, no hanger appears unless it's born or vanishes unless I give it away. I never lose
+   a garment.
 6. A command that's refused changes nothing.
 7. If I always use the best hangers for clothes, the herd tends to get worse. If I let the best
    ones breed, it tends to get better.
@@ -20,6 +21,9 @@ None.
 12. On that night, no listed hanger breeds unless it said "may breed", or snags unless it said
     "crowded" or "may tangle".
 13. Habit never hangs a garment that I set aside this week.
+14. An order pays its points just once, and only if I traded a hanger that fits it while it was open.
+15. A trade takes just that hanger or its whole clump, and leaves just the promised hanger in its
+    place.
 
 ## Other rules
 - A game lasts 16 weeks.
@@ -49,12 +53,34 @@ None.
 - `keep` and `release` on a tangled hanger tie or untie the ribbons of its whole clump.
 - A garment that's hung by hand may go on any untangled hanger, even one with a ribbon.
 - A garment goes back to the basket if it falls, if another takes its hanger, or if its hanger is
-  kept or given away. Each one that stayed up has an even chance of being worn, and so going back.
-- Giving away or untangling a clump costs one of the week's three pulls, however large it is. Unused
-  pulls are lost. Moving is free.
+  kept, given away or traded. Each one that stayed up has an even chance of being worn, and so going
+  back.
+- Giving away, trading or untangling a clump costs one of the week's three pulls, however large it
+  is. Unused pulls are lost. Moving is free.
+- Four customers each have one order, and are always told of in this sequence. A hanger fits if its
+  width is within 1 of the founder's, whatever has become of that founder, and its stiffness and
+  hook are both at least the grade. Orders draw no chance.
+
+  | Customer | Weeks | Founder | Grade | Points | Sends (width, stiffness, hook) |
+  |-|-|-|-|-|-|
+  | school | 2-5 | Agnes | 8 | 4 | 42, 16, 5 |
+  | hotel | 5-8 | Boris | 10 | 6 | 42, 5, 16 |
+  | theater | 8-11 | Clara | 12 | 8 | 47, 17, 13 |
+  | museum | 11-14 | Dennis | 14 | 12 | 37, 14, 17 |
+
+- An order is open in its weeks, both ends included, until it's filled. While it's open, the
+  forecast names every hanger that fits it, even a dressed or tangled one, in rail order.
+- In a trade, only the hanger that's named has to fit, and not the rest of its clump. The customer's
+  hanger comes bare, untangled and without a ribbon, and is named as a newborn would be once the
+  others have gone. It's no birth and no founder, but is like any other hanger from then on.
+- A trade is refused for the first of these: its wording, an unknown customer, an unknown hanger, an
+  order that isn't open, a flaw (ranked as for garments), and having no pull left.
 - Each week scores 1 for each garment that stayed up, less 1 for each knit that was stretched. The
   gown earns 30 more. Stretching does no lasting harm.
-- The final score earns one of five titles, which change at 95, 120, 140 and 165.
+- An order's points count when the door closes, in the week that it was filled. A missed one costs
+  nothing. The report's list ends with those that paid or gave up that week, and the ending says how
+  many were filled.
+- The final score earns one of five titles, which change at 95, 120, 150 and 185.
 - A report's drift is the change in the herd's average since the founders. One of less than 0.5
   isn't mentioned, one of less than 1.5 is "a little", and one of 4 or more is "much".
 - The end of input ends the game quietly. Giving away the last hanger doesn't end it.
