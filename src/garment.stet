@@ -22,16 +22,28 @@ pub fn Garment.is_knit(self) -> Bool { self is :cardigan | :sweater | :pullover 
 
 pub type Flaw = too_wide | too_narrow | too_limp | hook_too_open
 
-// Returns the first reason why a hanger of this shape won't hold the garment, if there's any.
-pub fn Garment.flaw_in(self, shape: Shape) -> Flaw? {
-  claim (result is none) == suits(shape, self)
-  claim if result is some(flaw) { has_flaw(shape, self, flaw) }
+// What's asked of a hanger. The stiffness and the hook are the least that will do.
+pub data Needs { narrowest: Int, widest: Int, stiffness: Grade, hook: Grade }
 
+// Returns the first reason why a hanger of this shape won't do, if there's any.
+pub fn Needs.flaw_in(self, shape: Shape) -> Flaw? {
   if shape.width > @widest { return :too_wide }
   if shape.width < @narrowest { return :too_narrow }
   if shape.stiffness < @stiffness { return :too_limp }
   if shape.hook < @hook { return :hook_too_open }
   none
+}
+
+pub fn Garment.needs(self) -> Needs {
+  Needs { narrowest: @narrowest, widest: @widest, stiffness: @stiffness, hook: @hook }
+}
+
+// Returns the first reason why a hanger of this shape won't hold the garment, if there's any.
+pub fn Garment.flaw_in(self, shape: Shape) -> Flaw? {
+  claim (result is none) == suits(shape, self)
+  claim if result is some(flaw) { has_flaw(shape, self, flaw) }
+
+  @needs().flaw_in(shape)
 }
 
 pub spec fn suits(shape: Shape, garment: Garment) -> Bool {

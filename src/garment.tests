@@ -18,3 +18,9 @@ test "only knits stretch, and only on a hanger that's too wide" {
   expect not Garment.sweater.is_stretched_by(each(:too_narrow, :too_limp, :hook_too_open))
   expect not Garment.shirt.is_stretched_by(:too_wide)
 }
+
+test "the width is blamed first, and then the stiffness" {
+  expect shirt_on(47, 5, 5) == :too_wide
+  expect shirt_on(39, 5, 5) == :too_narrow
+  expect shirt_on(40, 5, 5) == :too_limp
+}

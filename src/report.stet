@@ -2,7 +2,7 @@
 import ./breeding { Birth }
 import ./drift
 import ./game { Game, Week }
-import ./garment { Garment }
+import ./garment { Garment, Needs }
 import ./hanger { Hanger }
 import ./night { Fall }
 import ./prose
@@ -81,7 +81,9 @@ pub fn forecast(week: Int) -> Text {
   }
 
   if Garment.all.filter(item => item.arrives > week).min_by(item => item.arrives) is some(next) {
-    news.push("In week {next.arrives} comes the {next.name}, which needs {needs(next)}.")
+    news.push(
+      "In week {next.arrives} comes the {next.name}, which needs {tell_needs(next.needs())}."
+    )
   } else {
     news.push(
       "The wedding is in a week. Hang the gown yourself, since habit won't turn "
@@ -92,8 +94,8 @@ pub fn forecast(week: Int) -> Text {
   prose.wrap(news.join(" "))
 }
 
-pub fn needs(item: Garment) -> Text {
-  "width {item.narrowest}-{item.widest}, stiffness {item.stiffness} and hook {item.hook}"
+pub fn tell_needs(needs: Needs) -> Text {
+  "width {needs.narrowest}-{needs.widest}, stiffness {needs.stiffness} and hook {needs.hook}"
 }
 
 fn title(score: Int) -> Str {
