@@ -3,7 +3,7 @@ import ./game { Chore }
 import ./garment { Garment }
 import ./rail { Side }
 
-pub type Command = chore(Chore) | close | look | clothes | drift | rules | help | quit
+pub type Command = chore(Chore) | close | look | clothes | orders | drift | rules | help | quit
 
 pub table Verb | usage: Str                 | purpose: Str {
   hang         | "hang [GARMENT on H]"      | "hang one garment, or all the laundry by habit"
@@ -16,6 +16,7 @@ pub table Verb | usage: Str                 | purpose: Str {
   close        | "close"                    | "hang what's left, and shut the door for a week"
   look         | "look"                     | "see the rail"
   clothes      | "clothes"                  | "see what each garment needs, and what's coming"
+  orders       | "orders"                   | "see what each customer wants, and pays"
   drift        | "drift"                    | "see how the herd has changed"
   rules        | "rules"                    | "read how hangers behave"
   help         | "help"                     | "see this list"
@@ -46,6 +47,7 @@ fn interpret(verb: Verb, words: [Text]) -> Command? {
     (:close, []) => :close
     (:look, []) => :look
     (:clothes, []) => :clothes
+    (:orders, []) => :orders
     (:drift, []) => :drift
     (:rules, []) => :rules
     (:help, _) => :help

@@ -11,8 +11,9 @@ test "each chore is read, in any case and with any spacing" {
 }
 
 test "the other commands are a single word" {
-  expect ["close", "look", "clothes", "drift", "rules", "help", "quit"].map(line => parse(line))
-    == [:close, :look, :clothes, :drift, :rules, :help, :quit]
+  expect ["close", "look", "clothes", "orders", "drift", "rules", "help", "quit"].map(
+    line => parse(line)
+  ) == [:close, :look, :clothes, :orders, :drift, :rules, :help, :quit]
 }
 
 test "a line that isn't a command says what's wrong with it" {

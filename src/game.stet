@@ -7,6 +7,7 @@ import ./garment { Garment }
 import ./habit
 import ./hanger { Hanger, Register }
 import ./night { Night }
+import ./orders { Customer, Status }
 import ./outlook { Outlook }
 import ./rail { Place, Rail, Side }
 import ./shape { Shape }
@@ -84,6 +85,8 @@ pub fn owned_in(week: Int) -> List<Garment> { Garment.all.filter(item => item.ar
 pub fn Game.week(self) -> Int { @history.size + 1 }
 
 pub fn Game.is_over(self) -> Bool { @week() > last_week }
+
+pub fn Game.status_of(self, customer: Customer) -> Status { customer.status(@week()) }
 
 // The basket is whatever isn't on the rail, so a garment has nowhere to get lost.
 pub fn Game.basket(self) -> List<Garment> {

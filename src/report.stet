@@ -5,17 +5,22 @@ import ./game { Game, Week }
 import ./garment { Garment, Needs }
 import ./hanger { Hanger }
 import ./night { Fall }
+import ./orders { Customer }
 import ./prose
 import ./rail
+import ./shape { Shape }
 
 pub fn name_list(members: [Hanger]) -> Text { prose.list(members.map(member => "{member.name()}")) }
 
 fn garment_list(items: [Garment]) -> Text { prose.list(items.map(item => "{item.name}")) }
 
+pub fn tell_shape(build: Shape) -> Text {
+  "width {build.width}, stiffness {build.stiffness}, hook {build.hook}"
+}
+
 fn tell_birth(birth: Birth) -> Text {
-  build = birth.young.shape
   "{birth.left.name()} and {birth.right.name()} had {birth.young.name()}: "
-    + "width {build.width}, stiffness {build.stiffness}, hook {build.hook}."
+    + "{tell_shape(birth.young.shape)}."
 }
 
 fn tell_fall(fall: Fall) -> Text {
@@ -96,6 +101,33 @@ pub fn forecast(week: Int) -> Text {
 
 pub fn tell_needs(needs: Needs) -> Text {
   "width {needs.narrowest}-{needs.widest}, stiffness {needs.stiffness} and hook {needs.hook}"
+}
+
+fn tell_order(state: Game, customer: Customer) -> Text {
+  "The {customer.name} wants {tell_needs(customer.needs(state.founders))}"
+}
+
+// Returns a paragraph for each order that can be filled this week.
+pub fn open_orders(state: Game) -> List<Text> {
+  Customer.all.filter(customer => state.status_of(customer) is :open).map(customer => {
+    needs = customer.needs(state.founders)
+    fitting = state.rail.hangers().filter(member => needs.flaw_in(member.shape) is none)
+    var sentences: List<Text> = ["{tell_order(state, customer)} by week {customer.closes}."]
+    if not fitting.is_empty() { sentences.push("{name_list(fitting)} would do.") }
+    sentences.push(`See "orders".`)
+    prose.wrap(sentences.join(" "))
+  })
+}
+
+pub fn all_orders(state: Game) -> Text {
+  var lines = List<Text>()
+  for customer in Customer.all {
+    weeks = "Weeks {customer.opens}-{customer.closes}"
+    lines.push("{weeks}, {state.status_of(customer).name}: {tell_order(state, customer)}.")
+    lines.push("  It pays {customer.points} points and a hanger of {tell_shape(customer.sends)}.")
+  }
+
+  lines.join("\n")
 }
 
 fn title(score: Int) -> Str {

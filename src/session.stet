@@ -11,7 +11,11 @@ import ./view
 
 pub data Reply { text: Text, is_last: Bool = false }
 
-pub fn open_door(state: Game) -> Text { "{view.look(state)}\n{report.forecast(state.week())}" }
+pub fn open_door(state: Game) -> Text {
+  var parts: List<Text> = [view.look(state), report.forecast(state.week())]
+  parts.append(report.open_orders(state))
+  parts.join("\n")
+}
 
 pub fn respond(edit state: Game, line: Str) -> Reply {
   require not state.is_over()
@@ -44,6 +48,7 @@ fn obey(edit state: Game, order: Command) -> Reply {
     :close => close_door(edit state)
     :look => Reply { text: open_door(state) }
     :clothes => Reply { text: view.clothes(state) }
+    :orders => Reply { text: report.all_orders(state) }
     :drift => Reply { text: drift.chart(state) }
     :rules => Reply { text: manual.rules() }
     :help => Reply { text: manual.help() }

@@ -36,7 +36,9 @@ test "a command that only looks prints its own page, and changes nothing" {
   var state = Game.new(1)
   state.end_week()
   earlier = copy state
-  expect respond(edit state, "look") == Reply { text: "{view.look(earlier)}\n{report.forecast(2)}" }
+  news = "{report.forecast(2)}\n{report.open_orders(earlier)[0]}"
+  expect respond(edit state, "look") == Reply { text: "{view.look(earlier)}\n{news}" }
+  expect respond(edit state, "orders") == Reply { text: report.all_orders(earlier) }
   expect respond(edit state, "clothes") == Reply { text: view.clothes(earlier) }
   expect respond(edit state, "drift") == Reply { text: drift.chart(earlier) }
   expect respond(edit state, "rules") == Reply { text: manual.rules() }
@@ -140,7 +142,7 @@ test "every page fits in 80 columns, all through a game" {
   var state = Game.new(each(0..5))
   var pages: List<Text> = [manual.introduction(Int.min_value())]
   while not state.is_over() {
-    for line in ["help", "rules", "hang", "look", "clothes", "drift", "close"] {
+    for line in ["help", "rules", "hang", "look", "clothes", "orders", "drift", "close"] {
       pages.push(respond(edit state, line).text)
     }
   }

@@ -1,0 +1,75 @@
+// Orders and trades, as the player sees them.
+import ./game { Game }
+import ./session
+
+// Types these commands, which have semicolons between them, and returns the last reply.
+fn reply_after(seed: Int, typed: Str) -> Text {
+  var state = Game.new(seed), text = ""
+  for line in typed.split(';') { text = session.respond(edit state, line).text }
+  text
+}
+
+fn in_week(week: Int) -> Text { "close;".repeat(week - 1) }
+
+test "orders lists what each customer wants and pays" {
+  expect reply_after(1, "orders") == """
+    Weeks 2-5, coming: The school wants width 46-48, stiffness 8 and hook 8.
+      It pays 4 points and a hanger of width 42, stiffness 16, hook 5.
+    Weeks 5-8, coming: The hotel wants width 37-39, stiffness 10 and hook 10.
+      It pays 6 points and a hanger of width 42, stiffness 5, hook 16.
+    Weeks 8-11, coming: The theater wants width 41-43, stiffness 12 and hook 12.
+      It pays 8 points and a hanger of width 47, stiffness 17, hook 13.
+    Weeks 11-14, coming: The museum wants width 41-43, stiffness 14 and hook 14.
+      It pays 12 points and a hanger of width 37, stiffness 14, hook 17.
+    """
+}
+
+test "an order keeps to its founder's width, whatever becomes of the founder" {
+  expect reply_after(1, "give a b;move d before c;orders") == reply_after(1, "orders")
+}
+
+fn statuses_after(seed: Int, typed: Str) -> Text {
+  headings = reply_after(seed, "{typed};orders").lines().filter(line => line.starts_with("Weeks"))
+  headings.map(line => "{line.words().list()[2].trim_suffix(":")}").join(" ")
+}
+
+fn statuses_in(week: Int) -> Text { statuses_after(1, in_week(week)) }
+
+test statuses_in {
+  1  => "coming coming coming coming"
+  2  => "open coming coming coming"
+  4  => "open coming coming coming"
+  5  => "open open coming coming"
+  6  => "missed open coming coming"
+  7  => "missed open coming coming"
+  8  => "missed open open coming"
+  9  => "missed missed open coming"
+  10 => "missed missed open coming"
+  11 => "missed missed open open"
+  12 => "missed missed missed open"
+  14 => "missed missed missed open"
+  15 => "missed missed missed missed"
+}
+
+test "each open order follows the forecast, with the hangers that would do" {
+  expect reply_after(2, "{in_week(5)}look").ends_with("""
+    In week 7 comes the raincoat, which needs width 40-48, stiffness 10 and hook
+    12.
+    The school wants width 38-40, stiffness 8 and hook 8 by week 5. Gladys, Ida
+    and Kitty would do. See "orders".
+    The hotel wants width 43-45, stiffness 10 and hook 10 by week 8. Fergus would
+    do. See "orders".
+    """)
+  expect not reply_after(2, "{in_week(each(1, 15))}look").contains("wants")
+}
+
+test "those that would do are named in rail order, even if they're dressed or tangled" {
+  page = reply_after(19, "keep a b c d e;close;hang;move m before k;look")
+  expect page.contains("Edith      38     13    11  ribbon, in Dennis's clump of 3")
+  expect page.ends_with("by week 5. Edith, Mabel,\nKitty and Lionel would do. See \"orders\".")
+}
+
+test "if no hanger would do, the paragraph only says what's wanted" {
+  expect reply_after(1, "close")
+    .ends_with("\nThe school wants width 46-48, stiffness 8 and hook 8 by week 5. See \"orders\".")
+}
