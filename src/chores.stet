@@ -10,6 +10,7 @@ pub type Chore =
   | move(List<Text>, Side, anchor: Text)
   | give(List<Text>)
   | untangle(Text)
+  | trade(Text, Customer)
 
 pub type Refusal =
   | no_such_hanger(Text)
@@ -18,6 +19,8 @@ pub type Refusal =
   | tangled
   | not_tangled
   | beside_itself
+  | no_open_order(Customer)
+  | unfit(Hanger, Flaw, Customer)
   | too_few_pulls(left: Int)
 
 pub fn Game.perform(edit self, chore: Chore) {
@@ -43,8 +46,9 @@ pub fn Game.perform(edit self, chore: Chore) {
       and (fails or @pulls_left == old @pulls_left - 1)
   }
 
-  // Every other chore leaves the same hangers on the rail, with the same names and shapes.
-  claim chore is :give(_) or is_permutation(@rail.census(), (old @rail).census())
+  // Every other chore but a trade leaves the same hangers on the rail, with the same names and
+  // shapes.
+  claim chore is :give(_) | :trade(_, _) or is_permutation(@rail.census(), (old @rail).census())
 
   // Any garment that has arrived can be unhung.
   claim if chore is :unhang(item) { succeeds == (item.arrives <= @week()) }
@@ -69,6 +73,7 @@ pub fn Game.perform(edit self, chore: Chore) {
     :move(names, side, anchor) => @move(@locate_all(names), side, @locate(anchor))
     :give(names) => @give(names)
     :untangle(name) => @untangle(@locate(name))
+    :trade(name, customer) => @trade(name, customer)
   }
 }
 
@@ -132,4 +137,19 @@ fn Game.untangle(edit self, at: Size) {
   if @rail.places[at] is not :clump(_) { fail Refusal.not_tangled }
   @spend_pulls(1)
   @rail.untangle(at)
+}
+
+// Only the hanger that's named has to fit, though its whole clump goes.
+fn Game.trade(edit self, name: Str, customer: Customer) {
+  at = @locate(name)
+  offered = @rail.places[at].hangers().first_where(member => member.answers_to(name))
+    else panic("the name was found in this place")
+  if @status_of(customer) is not :open { fail Refusal.no_open_order(customer) }
+  if customer.needs(@founders).flaw_in(offered.shape) is some(flaw) {
+    fail Refusal.unfit(offered, flaw, customer)
+  }
+
+  @spend_pulls(1)
+  @rail.exchange(at, customer.sends, edit @register)
+  @owing.push(customer)
 }

@@ -1,6 +1,7 @@
 // Reads the lines that the player types.
 import ./game { Chore }
 import ./garment { Garment }
+import ./orders { Customer }
 import ./rail { Side }
 
 pub type Command = chore(Chore) | close | look | clothes | orders | drift | rules | help | quit
@@ -13,6 +14,7 @@ pub table Verb | usage: Str                 | purpose: Str {
   move         | "move H... before|after H" | "arrange the rail"
   give         | "give H..."                | "give away hangers or clumps, for a pull each"
   untangle     | "untangle H"               | "tease a clump apart, for a pull"
+  trade        | "trade H with CUSTOMER"    | "fill an open order, for a pull"
   close        | "close"                    | "hang what's left, and shut the door for a week"
   look         | "look"                     | "see the rail"
   clothes      | "clothes"                  | "see what each garment needs, and what's coming"
@@ -23,7 +25,12 @@ pub table Verb | usage: Str                 | purpose: Str {
   quit         | "quit"                     | "walk away"
 }
 
-pub type Mistake = blank | unknown_verb | unknown_garment(Text) | misused(Verb)
+pub type Mistake =
+  | blank
+  | unknown_verb
+  | unknown_garment(Text)
+  | unknown_customer(Text)
+  | misused(Verb)
 
 pub fn parse(line: Str) -> Command {
   words = line.lower_ascii().replace(",", " ").words().map(word => "{word}")
@@ -44,6 +51,7 @@ fn interpret(verb: Verb, words: [Text]) -> Command? {
       :chore(:move(words[..words.size - 2], try Side.from_name(side), anchor))
     (:give, [_, ..]) => :chore(:give(words))
     (:untangle, [name]) => :chore(:untangle(name))
+    (:trade, [name, "with", customer]) => :chore(:trade(name, parse_customer(customer)))
     (:close, []) => :close
     (:look, []) => :look
     (:clothes, []) => :clothes
@@ -58,4 +66,8 @@ fn interpret(verb: Verb, words: [Text]) -> Command? {
 
 fn parse_garment(word: Str) -> Garment {
   Garment.from_name(word) else fail Mistake.unknown_garment(word)
+}
+
+fn parse_customer(word: Str) -> Customer {
+  Customer.from_name(word) else fail Mistake.unknown_customer(word)
 }

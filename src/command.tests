@@ -8,6 +8,7 @@ test "each chore is read, in any case and with any spacing" {
   expect parse("move a after c") == :chore(:move(["a"], :after, "c"))
   expect parse("give a b") == :chore(:give(["a", "b"]))
   expect parse("untangle a") == :chore(:untangle("a"))
+  expect parse("trade Edith with School") == :chore(:trade("edith", :school))
 }
 
 test "the other commands are a single word" {
@@ -22,6 +23,8 @@ test "a line that isn't a command says what's wrong with it" {
   expect parse("hang sock on a") fails :unknown_garment("sock")
   expect parse(each("hang shirt", "hang shirt on")) fails :misused(:hang)
   expect parse(each("move a b", "move after b", "move a under b")) fails :misused(:move)
+  expect parse("trade a with zoo") fails :unknown_customer("zoo")
+  expect parse(each("trade a zoo", "trade a for school", "trade a with")) fails :misused(:trade)
   expect parse("give") fails :misused(:give)
   expect parse("close 3") fails :misused(:close)
 }

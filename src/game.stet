@@ -3,7 +3,7 @@ part chores
 
 import random { Rng }
 import ./breeding
-import ./garment { Garment }
+import ./garment { Flaw, Garment }
 import ./habit
 import ./hanger { Hanger, Register }
 import ./night { Night }
@@ -25,14 +25,16 @@ pub data Week {
   never_hung: List<Garment>,  // for want of hangers
   set_aside: List<Garment>,
   herd: List<Shape>,  // as it was when the door opened
+  paid: List<Customer> = [],
 }
 
 pub type Game {
   pub readonly rail: Rail,
   pub readonly founders: List<Shape>,
   pub readonly history: List<Week> = [],
-  pub readonly pulls_left: Size = pulls_a_week,  // for giving away and untangling
+  pub readonly pulls_left: Size = pulls_a_week,  // for giving away, trading and untangling
   pub readonly set_aside: List<Garment> = [],    // for this week, out of habit's reach
+  pub readonly owing: List<Customer> = [],       // traded with this week, and yet to pay
   register: Register,
   rng: Rng,
 }
@@ -86,7 +88,10 @@ pub fn Game.week(self) -> Int { @history.size + 1 }
 
 pub fn Game.is_over(self) -> Bool { @week() > last_week }
 
-pub fn Game.status_of(self, customer: Customer) -> Status { customer.status(@week()) }
+pub fn Game.status_of(self, customer: Customer) -> Status {
+  is_filled = @owing.has(customer) or @history.any(week => week.paid.has(customer))
+  customer.status(@week(), is_filled)
+}
 
 // The basket is whatever isn't on the rail, so a garment has nowhere to get lost.
 pub fn Game.basket(self) -> List<Garment> {
@@ -214,8 +219,9 @@ pub fn Game.end_week(edit self) {
   stayed_up = @rail.garments()
   proof night.stays_up_if_suited(dusk, @rail, stayed_up)
   herd = @rail.hangers().map(member => member.shape)
-  @history.push(Week { night: events, stayed_up, never_hung, set_aside, herd })
+  @history.push(Week { night: events, stayed_up, never_hung, set_aside, herd, paid: @owing })
   @set_aside = []
+  @owing = []
   @pulls_left = pulls_a_week
   wear_some(stayed_up, edit @rail, edit @rng)
 }

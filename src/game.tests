@@ -4,6 +4,19 @@ pub fn replace_rail(edit game: Game, drawn: Rail) { game.rail = drawn }
 
 pub fn change_luck(edit game: Game, seed: Int) { game.rng = random.new(seed) }
 
+pub fn next_name(game: Game) -> Size { game.register.next }
+
+// Returns a new game whose hangers are strong enough for any customer, so that trades are common.
+pub fn well_bred(seed: Int) -> Game {
+  var game = Game.new(seed)
+  for edit place in game.rail.places {
+    founder = place.hangers()[0]
+    place = :bare(Hanger { ..founder, shape: Shape { ..founder.shape, stiffness: 14, hook: 14 } })
+  }
+
+  game
+}
+
 // Returns a game in this week, with this rail.
 pub fn game_with(drawn: Rail, week: Int = 1) -> Game {
   var game = Game.new(1)

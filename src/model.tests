@@ -3,10 +3,21 @@ import random { Rng }
 import ./game { Chore, Game, Refusal }
 import ./garment { Garment }
 import ./hanger { Hanger }
+import ./orders { Customer }
+import ./shape { Shape }
 
 // Hangers that are tangled together share a group, which is the number of the first of them.
 data Peg { hanger: Hanger, group: Size, worn: Garment? }
-data Model { pegs: List<Peg>, pulls: Int, week: Int, aside: Set<Garment> }
+
+data Model {
+  pegs: List<Peg>,
+  pulls: Int,
+  week: Int,
+  aside: Set<Garment>,
+  founders: List<Shape>,
+  filled: Set<Customer>,
+  next_name: Size,
+}
 
 fn model_of(state: Game) -> Model {
   var pegs = List<Peg>()
@@ -16,17 +27,27 @@ fn model_of(state: Game) -> Model {
     }
   }
 
-  Model { pegs, pulls: state.pulls_left, week: state.week(), aside: Set.of(state.set_aside) }
+  Model {
+    pegs,
+    pulls: state.pulls_left,
+    week: state.week(),
+    aside: Set.of(state.set_aside),
+    founders: state.founders,
+    filled: Set.of(Customer.all.filter(customer => state.status_of(customer) is :filled)),
+    next_name: game.next_name(state),
+  }
 }
 
-fn Model.group_of(self, word: Str) -> Size {
+fn Model.peg_of(self, word: Str) -> Peg {
   for peg in @pegs {
     name = peg.hanger.name().lower_ascii()
-    if word == name or word == name[..1] { return peg.group }
+    if word == name or word == name[..1] { return peg }
   }
 
   fail Refusal.no_such_hanger(word)
 }
+
+fn Model.group_of(self, word: Str) -> Size { @peg_of(word).group }
 
 fn Model.groups_of(self, words: [Text]) -> List<Size> {
   Set.of(words.map(word => @group_of(word))).keys()
@@ -63,6 +84,34 @@ fn Model.hang_laundry(edit self) {
       }
     }
   }
+}
+
+// The terms are written out again here, apart from the game's own table.
+fn Model.trade(edit self, name: Str, customer: Customer) {
+  offered = @peg_of(name)
+  (weeks, founder, least, sent) = match customer {
+    :school => ([2, 3, 4, 5], 0, 8, Shape { width: 42, stiffness: 16, hook: 5 })
+    :hotel => ([5, 6, 7, 8], 1, 10, Shape { width: 42, stiffness: 5, hook: 16 })
+    :theater => ([8, 9, 10, 11], 2, 12, Shape { width: 47, stiffness: 17, hook: 13 })
+    :museum => ([11, 12, 13, 14], 3, 14, Shape { width: 37, stiffness: 14, hook: 17 })
+  }
+
+  if @filled.has(customer) or not weeks.has(@week) { fail Refusal.no_open_order(customer) }
+  build = offered.hanger.shape
+  gap = build.width - @founders[founder].width
+  if gap > 1 { fail Refusal.unfit(offered.hanger, :too_wide, customer) }
+  if gap < -1 { fail Refusal.unfit(offered.hanger, :too_narrow, customer) }
+  if build.stiffness < least { fail Refusal.unfit(offered.hanger, :too_limp, customer) }
+  if build.hook < least { fail Refusal.unfit(offered.hanger, :hook_too_open, customer) }
+  @spend(1)
+  @filled.add(customer)
+
+  at = @pegs.find_where(peg => peg.group == offered.group) else panic("it's on the rail")
+  @pegs.retain(peg => peg.group != offered.group)
+  while @pegs.any(peg => peg.hanger.number % 26 == @next_name % 26) { @next_name += 1 }
+  newcomer = Hanger { number: @next_name, shape: sent }
+  @pegs.insert(at, Peg { hanger: newcomer, group: newcomer.number, worn: none })
+  @next_name += 1
 }
 
 fn Model.perform(edit self, chore: Chore) {
@@ -117,6 +166,7 @@ fn Model.perform(edit self, chore: Chore) {
         if peg.group == group { peg.group = peg.hanger.number }
       }
     }
+    :trade(name, customer) => @trade(name, customer)
   }
 }
 
@@ -131,7 +181,7 @@ fn random_chore(state: Game, edit rng: Rng) -> Chore {
   name = random_name(state, edit rng)
   names = List.filled_by(1 + rng.below(4), _ => random_name(state, edit rng))
   item = Garment.all[rng.below(Garment.all.size)]
-  match rng.below(12) {
+  match rng.below(16) {
     0 => :hang_laundry
     1 => :unhang(item)
     2 => :keep(names)
@@ -140,6 +190,7 @@ fn random_chore(state: Game, edit rng: Rng) -> Chore {
     5 => :move(names, :after, name)
     6 => :give(names)
     7 | 8 => :untangle(name)
+    9..=12 => :trade(name, Customer.all[rng.below(Customer.all.size)])
     else => :hang(item, name)
   }
 }
@@ -153,10 +204,10 @@ test "each chore has the model's effect, or is refused for its reason" (
   seed: Int,
   chore_seed: Int,
 ) {
-  var state = Game.new(seed), rng = random.new(chore_seed)
+  var state = each(Game.new(seed), game.well_bred(seed)), rng = random.new(chore_seed)
   while not state.is_over() {
     var model = model_of(state)
-    for _ in 0..12 {
+    for _ in 0..16 {
       chore = random_chore(state, edit rng)
       expect refusal_of(() => state.perform(chore)) == refusal_of(() => model.perform(chore))
       expect model_of(state) == model

@@ -11,13 +11,14 @@ pub table Customer | opens: Int | closes: Int | founder: Size | grade: Grade | p
   museum  | 11 | 14 | 3 | 14 | 12 | Shape { width: 37, stiffness: 14, hook: 17 }
 }
 
-pub type Status = coming | open | missed
+pub type Status = coming | open | filled | missed
 
 pub fn Customer.needs(self, founders: [Shape]) -> Needs {
   width = Int(founders[@founder].width)
   Needs { narrowest: width - 1, widest: width + 1, stiffness: @grade, hook: @grade }
 }
 
-pub fn Customer.status(self, week: Int) -> Status {
+pub fn Customer.status(self, week: Int, is_filled: Bool) -> Status {
+  if is_filled { return :filled }
   if week < @opens { :coming } else if week <= @closes { :open } else { :missed }
 }

@@ -2,7 +2,8 @@
 part rail_lemmas
 
 import ./garment { Garment }
-import ./hanger { Hanger, count_with_letter }
+import ./hanger { Hanger, Register, count_with_letter }
+import ./shape { Shape }
 
 pub const capacity = hanger.alphabet_size
 
@@ -180,6 +181,16 @@ pub fn Rail.pull(edit self, names: [Text]) {
   }
 
   @places.retain(place => not names.any(name => place.has_hanger(name)))
+}
+
+// Puts a new hanger in place of whatever is at `at`. It's named once those have gone, so there's an
+// initial for it even on a full rail.
+pub fn Rail.exchange(edit self, at: Size, build: Shape, edit register: Register) {
+  require at < @places.size
+
+  _ = @places.remove(at)
+  newcomer = register.christen(build, @hangers())
+  @places.insert(at, :bare(newcomer))
 }
 
 pub fn Rail.untangle(edit self, at: Size) {

@@ -1,5 +1,6 @@
 // What the player finds on opening the door.
 import ./breeding { Birth }
+import ./command { Verb }
 import ./drift
 import ./game { Game, Week }
 import ./garment { Garment, Needs }
@@ -127,6 +128,7 @@ pub fn all_orders(state: Game) -> Text {
     lines.push("  It pays {customer.points} points and a hanger of {tell_shape(customer.sends)}.")
   }
 
+  lines.push("To fill one: {Verb.trade.usage}")
   lines.join("\n")
 }
 

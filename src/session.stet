@@ -2,6 +2,7 @@
 import ./command { Command, Mistake }
 import ./drift
 import ./game { Chore, Game, Refusal }
+import ./hanger { Hanger }
 import ./manual
 import ./night
 import ./prose
@@ -87,8 +88,14 @@ fn confirm(chore: Chore, earlier: Game, state: Game) -> Text {
       lines = changed.filter_map(place => tell_hanging(place))
     }
     :give(_) => {
-      gone = earlier.rail.hangers().filter(member => not state.rail.hangers().has(member))
-      lines.push(prose.wrap("You take {report.name_list(gone)} to the charity shop. {pulls}"))
+      gone = report.name_list(only_in(earlier, state))
+      lines.push(prose.wrap("You take {gone} to the charity shop. {pulls}"))
+    }
+    :trade(_, customer) => {
+      gone = report.name_list(only_in(earlier, state))
+      [newcomer] = only_in(state, earlier) else panic("a trade brings one hanger")
+      sent = "{newcomer.name()}: {report.tell_shape(newcomer.shape)}"
+      lines.push(prose.wrap("The {customer.name} takes {gone}, and sends {sent}. {pulls}"))
     }
     :untangle(_) => lines.push("After some language, the clump comes apart. {pulls}")
     :unhang(_) | :keep(_) | :release(_) | :move(_, _, _) => {}
@@ -103,6 +110,11 @@ fn confirm(chore: Chore, earlier: Game, state: Game) -> Text {
   lines.join("\n")
 }
 
+// Returns the hangers that are on the rail in `one`, and not in `other`.
+fn only_in(one: Game, other: Game) -> List<Hanger> {
+  one.rail.hangers().filter(member => not other.rail.hangers().has(member))
+}
+
 fn tell_hanging(place: Place) -> Text? {
   :dressed(holder, worn) = place else return none
   hung = "The {worn.name} goes on {holder.name()}"
@@ -115,6 +127,7 @@ fn explain_mistake(mistake: Mistake) -> Text {
     :blank => `Type "close" to end the week, or "help" for the commands.`
     :unknown_verb => `That's not a command. Type "help" for the list.`
     :unknown_garment(word) => "You own no \"{word}\". Type \"clothes\" for the list."
+    :unknown_customer(word) => "No customer answers to \"{word}\". Type \"orders\" for the list."
     :misused(verb) => "Put it like this: {verb.usage}"
   }
 }
@@ -127,6 +140,9 @@ fn explain_refusal(refusal: Refusal) -> Text {
     :tangled => "That hanger is in a clump. Untangle it first."
     :not_tangled => "That hanger isn't tangled."
     :beside_itself => "A hanger can't move next to itself, or its own clump."
+    :no_open_order(customer) => "The {customer.name} has no order open."
+    :unfit(offered, flaw, customer) =>
+      "{offered.name()} is {view.describe(flaw)} for the {customer.name}."
     :too_few_pulls(0) => "You have no pulls left this week."
     :too_few_pulls(left) => "You have only {left.with_noun("pull")} left this week."
   }

@@ -21,6 +21,7 @@ test "orders lists what each customer wants and pays" {
       It pays 8 points and a hanger of width 47, stiffness 17, hook 13.
     Weeks 11-14, coming: The museum wants width 41-43, stiffness 14 and hook 14.
       It pays 12 points and a hanger of width 37, stiffness 14, hook 17.
+    To fill one: trade H with CUSTOMER
     """
 }
 
@@ -72,4 +73,72 @@ test "those that would do are named in rail order, even if they're dressed or ta
 test "if no hanger would do, the paragraph only says what's wanted" {
   expect reply_after(1, "close")
     .ends_with("\nThe school wants width 46-48, stiffness 8 and hook 8 by week 5. See \"orders\".")
+}
+
+test "a trade swaps the hanger for the customer's, and puts its garment in the basket" {
+  expect reply_after(6, "close;trade Edith with School").lines() == [
+    "The school takes Edith, and sends Queenie: width 42, stiffness 16, hook 5. You",
+    "have 2 pulls left.",
+    ` A  B  P  C  O  D  Q  F  G  N  H  I  J  K  L  M`,
+    `=?==?==?==?==?==?==?==?==?==?==?==?==?==?==?==?===============================`,
+    `/_\/_\/XXXX\/_\/_\/_\/_\/_\/_\/_\/_\/#\/#\/#\/#\`,
+    `                                    |#||#||#||#|`,
+    "In the basket: tee, blouse and cardigan.",
+  ]
+}
+
+test "an order that's filled is no longer open, that week or later" {
+  typed = "close;trade e with school;{"close;".repeat(each(0, 1))}"
+  expect reply_after(6, "{typed}trade l with school") == "The school has no order open."
+  expect not reply_after(6, "{typed}look").contains("school")
+  expect statuses_after(6, typed) == "filled coming coming coming"
+  expect statuses_after(6, "{typed}{in_week(14)}").starts_with("filled missed missed missed")
+}
+
+test "the customer's hanger is like any other, even that night" {
+  typed = "close;trade e with school"
+  expect reply_after(6, "{typed};look").contains("Queenie     42     16     5  gets the tee\n")
+  expect reply_after(6, "{typed};close").starts_with("Out of habit, you hang the tee on Queenie,")
+  expect reply_after(6, "{typed};keep q;look").contains("16     5  ribbon, may breed, crowded\n")
+}
+
+test "a tangled hanger that fits takes its whole clump with it, fit or not" {
+  typed = "keep a b c d e;close"
+  expect reply_after(19, "{typed};trade d with school") == "Dennis is too limp for the school."
+  expect reply_after(19, "{typed};trade e with school").lines() == [
+    "The school takes Dennis, Norris and Edith, and sends Percy: width 42,",
+    "stiffness 16, hook 5. You have 2 pulls left.",
+    ` A  O  B  C  P  F  G  H  I  J  K  L  M`,
+    `=?==?==?==?==?==?==?==?==?==?==?==?==?========================================`,
+    `/XXXX\/*\/*\/_\/#\/_\/_\/#\/#\/_\/#\/#\`,
+    `               |#|      |#||#|   |#||#|`,
+  ]
+}
+
+test "a full rail can trade, and the newcomer gets the initial that was freed" {
+  typed = "close;close;trade b with school"
+  expect reply_after(6719, typed).starts_with("The school takes Boris, and sends Beryl: width 42,")
+  expect reply_after(6719, "{typed};look").starts_with("Week 3 of 16 | 26 of 26 hangers |")
+}
+
+test "a trade is refused for the first reason that applies" {
+  expect reply_after(1, each("trade g", "trade g h with school", "trade z h with zoo"))
+    == "Put it like this: trade H with CUSTOMER"
+  expect reply_after(1, "trade z with zoo")
+    == `No customer answers to "zoo". Type "orders" for the list.`
+  expect reply_after(1, "trade z with hotel") == `No hanger answers to "z".`
+  expect reply_after(1, "trade g with school") == "The school has no order open."
+}
+
+test "a flaw is told before the lack of a pull" {
+  replies = ["g", "d", "o", "e", "a"].map(
+    name => reply_after(601, "close;give b c i;trade {name} with school")
+  )
+  expect replies == [
+    "Gladys is too wide for the school.",
+    "Dennis is too narrow for the school.",
+    "Olive is too limp for the school.",
+    "Edith is too open in the hook for the school.",
+    "You have no pulls left this week.",
+  ]
 }
