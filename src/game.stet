@@ -26,6 +26,7 @@ pub data Week {
   set_aside: List<Garment>,
   herd: List<Shape>,  // as it was when the door opened
   paid: List<Customer> = [],
+  gave_up: List<Customer> = [],
 }
 
 pub type Game {
@@ -91,6 +92,10 @@ pub fn Game.is_over(self) -> Bool { @week() > last_week }
 pub fn Game.status_of(self, customer: Customer) -> Status {
   is_filled = @owing.has(customer) or @history.any(week => week.paid.has(customer))
   customer.status(@week(), is_filled)
+}
+
+fn Game.is_last_chance(self, customer: Customer) -> Bool {
+  @status_of(customer) is :open and @week() == customer.closes
 }
 
 // The basket is whatever isn't on the rail, so a garment has nowhere to get lost.
@@ -219,7 +224,17 @@ pub fn Game.end_week(edit self) {
   stayed_up = @rail.garments()
   proof night.stays_up_if_suited(dusk, @rail, stayed_up)
   herd = @rail.hangers().map(member => member.shape)
-  @history.push(Week { night: events, stayed_up, never_hung, set_aside, herd, paid: @owing })
+  gave_up = Customer.all.filter(customer => @is_last_chance(customer))
+  @history.push(Week {
+    night: events,
+    stayed_up,
+    never_hung,
+    set_aside,
+    herd,
+    paid: @owing,
+    gave_up,
+  })
+
   @set_aside = []
   @owing = []
   @pulls_left = pulls_a_week
@@ -228,7 +243,8 @@ pub fn Game.end_week(edit self) {
 
 pub fn Week.points(self) -> Int {
   bonus = if @stayed_up.has(:gown) { gown_bonus } else { 0 }
-  @stayed_up.size + bonus - @night.falls.count(fall => fall.is_stretch())
+  payments = @paid.sum(customer => customer.points)
+  @stayed_up.size + bonus + payments - @night.falls.count(fall => fall.is_stretch())
 }
 
 pub fn Game.score(self) -> Int { @history.sum(week => week.points()) }

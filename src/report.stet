@@ -57,6 +57,14 @@ fn events(week: Week) -> List<Text> {
     told.push("The rail is full. Nothing more can be born until you give some hangers away.")
   }
 
+  for customer in Customer.all {
+    if week.paid.has(customer) {
+      told.push("The {customer.name} paid {customer.points} points.")
+    }
+
+    if week.gave_up.has(customer) { told.push("The {customer.name} gave up waiting.") }
+  }
+
   if told.is_empty() {
     told.push("Nothing has moved. They may know that you're watching.")
   }
@@ -133,8 +141,8 @@ pub fn all_orders(state: Game) -> Text {
 }
 
 fn title(score: Int) -> Str {
-  if score >= 165 { return "Grand Breeder of the Rail" }
-  if score >= 140 { return "Hanger Whisperer" }
+  if score >= 185 { return "Grand Breeder of the Rail" }
+  if score >= 150 { return "Hanger Whisperer" }
   if score >= 120 { return "Competent Adult" }
   if score >= 95 { return "Tenant of the Herd" }
   "Keeper of the Floordrobe"
@@ -149,6 +157,7 @@ pub fn ending(state: Game) -> Text {
     "The gown spent the week in a heap. You tell the guests that it's crushed silk."
   }
 
+  filled = Customer.all.count(customer => state.status_of(customer) is :filled)
   falls = state.history.flat_map(week => week.night.falls)
   tallies = [
     state.history.sum(week => week.night.births.size).with_noun("birth"),
@@ -159,6 +168,7 @@ pub fn ending(state: Game) -> Text {
     --- The wedding ---
     {wedding}
     Your wardrobe saw {prose.list(tallies)}.
+    You filled {filled} of {Customer.all.size} orders.
     Final score: {state.score()}. Your title: {title(state.score())}.
     """
 }

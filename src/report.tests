@@ -39,6 +39,19 @@ test "the report explains why a full rail has stopped breeding" {
   )
 }
 
+test "the customers end the list, in their own order, and are news enough by themselves" {
+  still = Night { births: [], clumps: [], falls: [] }
+  quiet = Week { night: still, stayed_up: [], never_hung: [], set_aside: [], herd: [] }
+  expect events(Week { ..quiet, gave_up: [:museum] }) == ["The museum gave up waiting."]
+  expect events(Week { ..quiet, paid: [:theater] }) == ["The theater paid 8 points."]
+  expect events(Week { ..quiet, herd: List.filled(26, named(0).shape), paid: [:hotel, :school] })
+    == [
+      "The rail is full. Nothing more can be born until you give some hangers away.",
+      "The school paid 4 points.",
+      "The hotel paid 6 points.",
+    ]
+}
+
 fn told(item: Garment) -> Text {
   tell_fall(night.fall_from(:dressed(named(0), item)) else panic("it should fall"))
 }
@@ -100,12 +113,14 @@ test "the ending says whether the gown stayed up, and adds up all the weeks" {
     --- The wedding ---
     The gown hangs without a crease. Nobody at the wedding will know what it took.
     Your wardrobe saw 0 births, 32 falls and 16 stretchings.
+    You filled 0 of 4 orders.
     Final score: 47. Your title: Keeper of the Floordrobe.
     """
   expect ending_with_gown_on(Shape { width: 42, stiffness: 15, hook: 14 }) == """
     --- The wedding ---
     The gown spent the week in a heap. You tell the guests that it's crushed silk.
     Your wardrobe saw 0 births, 33 falls and 16 stretchings.
+    You filled 0 of 4 orders.
     Final score: 16. Your title: Keeper of the Floordrobe.
     """
 }
@@ -123,8 +138,8 @@ test title {
   95  => "Tenant of the Herd"
   119 => "Tenant of the Herd"
   120 => "Competent Adult"
-  139 => "Competent Adult"
-  140 => "Hanger Whisperer"
-  164 => "Hanger Whisperer"
-  165 => "Grand Breeder of the Rail"
+  149 => "Competent Adult"
+  150 => "Hanger Whisperer"
+  184 => "Hanger Whisperer"
+  185 => "Grand Breeder of the Rail"
 }

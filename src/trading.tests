@@ -142,3 +142,52 @@ test "a flaw is told before the lack of a pull" {
     "You have no pulls left this week.",
   ]
 }
+
+test "an order's points count when the door closes, and in that week alone" {
+  typed = "close;trade e with school"
+  expect reply_after(6, "{typed};look").contains("| 2 pulls left | score 7\n")
+  page = reply_after(6, "{typed};close")
+  expect page.contains("""
+    (hook 7, needs 8).
+    * The school paid 4 points.
+
+    6 of 7 garments stayed up, and the week scores 10.
+    """)
+  expect page.contains("| 3 pulls left | score 17\n")
+  for week in 3..=16 {
+    expect not reply_after(6, "{typed};{in_week(week - 1)}close").contains("school")
+  }
+}
+
+test "two orders can be filled in the week that they share" {
+  page = reply_after(2, "{in_week(5)}trade f with hotel;trade g with school;close")
+  expect page.contains("""
+    * Trevor lost hold of the rail, and dropped the blazer (hook 5, needs 10).
+    * The school paid 4 points.
+    * The hotel paid 6 points.
+
+    5 of 8 garments stayed up, and the week scores 14.
+    """)
+}
+
+test "a whole game, in which one order is missed and three are filled" {
+  typed = "keep b d;move d after b;close;release d;keep n b;close;release b;keep s n;close;"
+    + "release n;keep x s;close;trade b with hotel;close;trade a with school;orders;close;close;"
+    + "trade s with theater;keep s x;close;close;close;trade x with museum;keep x s;close;"
+    + "release s x;close;close;close;close;close"
+  var state = Game.new(76)
+  told = typed.split(';').map(line => session.respond(edit state, line).text).join("\n")
+  expect told.lines().filter(line => line.starts_with("* The ") and line.size < 30) == [
+    "* The school gave up waiting.",
+    "* The hotel paid 6 points.",
+    "* The theater paid 8 points.",
+    "* The museum paid 12 points.",
+  ]
+  expect state.history.map(week => week.points())
+    == [5, 6, 7, 7, 13, 7, 7, 15, 7, 7, 19, 9, 9, 9, 9, 9]
+  expect told.ends_with("""
+    Your wardrobe saw 13 births, 28 falls and 0 stretchings.
+    You filled 3 of 4 orders.
+    Final score: 145. Your title: Competent Adult.
+    """)
+}
