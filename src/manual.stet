@@ -45,10 +45,16 @@ pub fn rules() -> Text {
               clothes. It moves as one, and comes out as one. The roster calls
               such a row "crowded". A shorter one "may tangle" if tonight's
               young could bring it up to {tangling.crowd_size}.
-    Pulls     You have {game.pulls_a_week} a week. Each gives away a hanger or a whole clump, or
-              untangles a clump. Hanging and moving are free.
+    Orders    Each customer wants one hanger, in the weeks that "orders" lists.
+              "trade" one that fits, and theirs takes its place, bare and ready
+              to dress or breed that night. Yours leaves its garment in the
+              basket. If it's tangled, its whole clump goes too, fit or not.
+    Pulls     You have {game.pulls_a_week} a week. Each gives away or trades a hanger or a whole
+              clump, or untangles a clump. Hanging and moving are free.
     Score     Each week, 1 for each garment that stays up, less 1 for each knit
-              that a wide hanger stretches. The gown is worth {game.gown_bonus} more.
+              that a wide hanger stretches. The gown is worth {game.gown_bonus} more. An
+              order pays its points once, when you close the door on the week
+              that you filled it. Missing one costs nothing.
     Picture   /_\\ bare   /*\\ kept   /#\\ dressed   /XXXX\\ clump
     Advice    Keep two good hangers side by side, and replace them with their
               better young. It's worth a fallen shirt or two.

@@ -191,3 +191,8 @@ test "a whole game, in which one order is missed and three are filled" {
     Final score: 145. Your title: Competent Adult.
     """)
 }
+
+test "the help and the rules tell of orders and trades" {
+  expect reply_after(1, each("help", "rules")).contains(each("orders", "trade"))
+  expect reply_after(1, "rules").contains("order pays its points once")
+}
