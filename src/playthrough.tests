@@ -1,16 +1,17 @@
 // Plays random games by typing, and checks the rules in NOTES.md after every line.
 import random { Rng }
-import ./game { Game }
+import ./game { Game, Week }
 import ./garment { Garment }
 import ./hanger { Hanger }
-import ./rail { Rail }
+import ./orders { Customer }
+import ./rail { Place, Rail }
 import ./session
 
 pub fn random_line(edit rng: Rng) -> Text {
   first = Char('a' + u8(rng.below(26)))
   second = Char('a' + u8(rng.below(26)))
   item = Garment.all[rng.below(Garment.all.size)].name
-  match rng.below(12) {
+  match rng.below(16) {
     0 => "close"
     1 => "give {first}"
     2 => "untangle {first}"
@@ -20,6 +21,7 @@ pub fn random_line(edit rng: Rng) -> Text {
     6 => "release {first} {second}"
     7 => "move {first} before {second}"
     8 => "move {first} {second} after a"
+    9..=12 => "trade {first} with {Customer.all[rng.below(Customer.all.size)].name}"
     else => "hang {item} on {first}"
   }
 }
@@ -109,6 +111,50 @@ fn check_chore(line: Str, earlier: Game, state: Game) {
   expect census(state.rail.hangers()) == census(staying.flat_map(place => place.hangers()))
 }
 
+// A trade that the player was told of.
+data Deal { customer: Customer, week: Int }
+
+// Only a hanger that fits an open order is taken, with its clump, and the promised one replaces it.
+fn check_trade(line: Str, earlier: Game, state: Game) -> Deal {
+  words = line.words().list()
+  customer = Customer.from_name(words[3]) else panic("it isn't a customer")
+  offered = earlier.rail.hangers().first_where(member => member.initial() == words[1].upper_ascii())
+    else panic("it isn't on the rail")
+  expect customer.opens <= earlier.week() <= customer.closes
+  expect (offered.shape.width - state.founders[Int(customer)].width).abs() <= 1
+  expect min(offered.shape.stiffness, offered.shape.hook) >= customer.grade
+
+  was = earlier.rail.places
+  at = was.find_where(place => place.hangers().has(offered)) else panic("it isn't on the rail")
+  newcomer = Hanger { number: state.rail.places[at].hangers()[0].number, shape: customer.sends }
+  expect state.rail.places == was[..at] + [Place.bare(newcomer)] + was[at + 1..]
+  expect state.score() == earlier.score() and state.founders == earlier.founders
+  Deal { customer, week: earlier.week() }
+}
+
+// Each deal pays once, in its own week, and the other customers give up in their last.
+fn check_payments(page: Str, deals: [Deal], earlier: Game, state: Game) {
+  var due = 0, news = List<Text>()
+  for customer in Customer.all {
+    weeks = deals.filter(deal => deal.customer == customer).map(deal => deal.week)
+    expect weeks.size <= 1
+    if weeks == [earlier.week()] {
+      due += customer.points
+      news.push("* The {customer.name} paid {customer.points} points.")
+    } else if weeks.is_empty() and customer.closes == earlier.week() {
+      news.push("* The {customer.name} gave up waiting.")
+    }
+  }
+
+  bullets = page.lines().filter(line => line.starts_with("* ")).map(line => "{line}")
+  expect bullets.last_items(news.size) == news
+  expect page.count(" paid ") + page.count(" gave up ") == news.size
+
+  week = state.history[state.history.size - 1]
+  expect state.score() - earlier.score() == Week { ..week, paid: [] }.points() + due
+  if state.is_over() { expect page.contains("You filled {deals.size} of 4 orders.") }
+}
+
 fn check_rail(wardrobe: Rail) {
   initials = wardrobe.hangers().map(member => "{member.initial()}")
   expect Set.of(initials).size == initials.size
@@ -120,7 +166,8 @@ fn check_rail(wardrobe: Rail) {
 }
 
 test "the rules hold whatever is typed" (seed: Int, typing_seed: Int) {
-  var state = Game.new(seed), rng = random.new(typing_seed)
+  var state = each(Game.new(seed), game.well_bred(seed)), rng = random.new(typing_seed)
+  var deals = List<Deal>()
   while not state.is_over() {
     earlier = copy state
     line = random_line(edit rng)
@@ -130,7 +177,10 @@ test "the rules hold whatever is typed" (seed: Int, typing_seed: Int) {
       check_row(earlier.rail, state)
       check_names(state)
       check_report(reply.text, state)
+      check_payments(reply.text, deals, earlier, state)
       expect Set.of(state.history[state.history.size - 1].set_aside) == Set.of(earlier.set_aside)
+    } else if line.starts_with("trade") and reply.text.contains(" takes ") {
+      deals.push(check_trade(line, earlier, state))
     } else {
       check_chore(line, earlier, state)
     }

@@ -140,7 +140,7 @@ test "the roster describes the night that closing the door would bring" (
   seed: Int,
   typing_seed: Int,
 ) {
-  var state = Game.new(seed), rng = random.new(typing_seed)
+  var state = each(Game.new(seed), game.well_bred(seed)), rng = random.new(typing_seed)
   while not state.is_over() {
     line = playthrough.random_line(edit rng)
     if line == "close" {
