@@ -46,7 +46,29 @@ pub fn Game.perform(edit self, chore: Chore) {
       and (fails or @pulls_left == old @pulls_left - 1)
   }
 
-  // Every other chore but a trade leaves the same hangers on the rail, with the same names and
+  // A trade takes just the named hanger or its clump, and leaves the promised one in its place.
+  claim if succeeds and chore is :trade(name, customer) {
+    (old @rail.places).count(place => place.has_hanger(name)) == 1
+      and any at, place in old @rail.places {
+        place.has_hanger(name) and rail.is_exchanged(old @rail, @rail, at, customer.sends)
+      }
+  }
+
+  // A trade goes through just when the order is open, the hanger fits it, and there's a pull for
+  // it.
+  claim if chore is :trade(name, customer) {
+    succeeds == (old @pulls_left > 0 and (old self).can_fill(customer, name))
+      and (fails or @pulls_left == old @pulls_left - 1)
+  }
+
+  // Only a trade puts a customer in debt, and no chore scores, draws by chance or alters an order.
+  claim if succeeds {
+    @owing == if chore is :trade(_, customer) { old @owing + [customer] } else { old @owing }
+  }
+
+  claim @history == old @history and @founders == old @founders and identical(@rng, old @rng)
+
+  // Every other chore leaves the same hangers on the rail, with the same names and
   // shapes.
   claim chore is :give(_) | :trade(_, _) or is_permutation(@rail.census(), (old @rail).census())
 
@@ -75,6 +97,18 @@ pub fn Game.perform(edit self, chore: Chore) {
     :untangle(name) => @untangle(@locate(name))
     :trade(name, customer) => @trade(name, customer)
   }
+}
+
+// Whether the order is open, and the hanger with this name fits it.
+spec fn Game.can_fill(self, customer: Customer, name: Str) -> Bool {
+  customer.opens <= @history.size + 1 <= customer.closes
+    and times_paid(@history, customer) == 0
+    and not @owing.has(customer)
+    and any member: Hanger {
+      @rail.has(member)
+        and member.answers_to(name)
+        and orders.fits(member.shape, customer, @founders)
+    }
 }
 
 fn Game.locate(self, name: Str) -> Size { @rail.find(name) else fail Refusal.no_such_hanger(name) }
@@ -141,9 +175,21 @@ fn Game.untangle(edit self, at: Size) {
 
 // Only the hanger that's named has to fit, though its whole clump goes.
 fn Game.trade(edit self, name: Str, customer: Customer) {
+  // These keep the proof of `perform` quick.
+  claim if fails { identical(self, old self) }
+  claim succeeds == (old @pulls_left > 0 and (old self).can_fill(customer, name))
+  claim if succeeds {
+    (old @rail.places).count(place => place.has_hanger(name)) == 1
+      and any at, place in old @rail.places {
+        place.has_hanger(name) and rail.is_exchanged(old @rail, @rail, at, customer.sends)
+      }
+  }
+
+  proof rail.name_picks_one_place(@rail, name)
   at = @locate(name)
   offered = @rail.places[at].hangers().first_where(member => member.answers_to(name))
     else panic("the name was found in this place")
+  proof rail.name_picks_one_hanger(@rail, name, offered)
   if @status_of(customer) is not :open { fail Refusal.no_open_order(customer) }
   if customer.needs(@founders).flaw_in(offered.shape) is some(flaw) {
     fail Refusal.unfit(offered, flaw, customer)

@@ -29,6 +29,18 @@ pub data Week {
   gave_up: List<Customer> = [],
 }
 
+spec fn times_paid(history: [Week], customer: Customer) -> Int {
+  history.sum(week => week.paid.count_of(customer))
+}
+
+spec fn each_pays_once(history: [Week], owing: [Customer]) -> Bool {
+  opaque  // Most proofs about a game don't need this, and are much slower if they look inside.
+
+  every customer: Customer {
+    times_paid(history, customer) + owing.count_of(customer) <= 1
+  }
+}
+
 pub type Game {
   pub readonly rail: Rail,
   pub readonly founders: List<Shape>,
@@ -49,6 +61,8 @@ pub type Game {
   claim every item in @set_aside {
     @rail.times_hung(item) == 0 and item.arrives <= @history.size + 1
   }
+  // No order pays twice.
+  claim each_pays_once(@history, @owing)
 
 // Each of the first garments has a hanger that suits it, and the spares are poor things.
 fn draw_founders(edit rng: Rng) -> List<Shape> {
@@ -90,12 +104,23 @@ pub fn Game.week(self) -> Int { @history.size + 1 }
 pub fn Game.is_over(self) -> Bool { @week() > last_week }
 
 pub fn Game.status_of(self, customer: Customer) -> Status {
+  claim (result is :filled) == (@owing.has(customer) or times_paid(@history, customer) > 0)
+  claim (result is :open)
+    == (result is not :filled and customer.opens <= @week() <= customer.closes)
+
   is_filled = @owing.has(customer) or @history.any(week => week.paid.has(customer))
   customer.status(@week(), is_filled)
 }
 
-fn Game.is_last_chance(self, customer: Customer) -> Bool {
-  @status_of(customer) is :open and @week() == customer.closes
+// Returns the customers whose orders will be missed if the week ends now.
+fn Game.out_of_patience(self) -> List<Customer> {
+  claim every customer: Customer {
+    result.has(customer)
+      == (@week() == customer.closes
+        and times_paid(@history, customer) + @owing.count_of(customer) == 0)
+  }
+
+  Customer.all.filter(customer => @status_of(customer) is :open and @week() == customer.closes)
 }
 
 // The basket is whatever isn't on the rail, so a garment has nowhere to get lost.
@@ -109,11 +134,19 @@ pub fn Game.basket(self) -> List<Garment> {
 }
 
 // The part of the basket that habit hangs.
-pub fn Game.laundry(self) -> List<Garment> { @basket().filter(item => not @set_aside.has(item)) }
+pub fn Game.laundry(self) -> List<Garment> {
+  claim every item: Garment {
+    result.has(item)
+      == (item.arrives <= @week() and @rail.times_hung(item) == 0 and not @set_aside.has(item))
+  }
+
+  @basket().filter(item => not @set_aside.has(item))
+}
 
 // Returns the rail as it will be when the door closes, with the rest of the laundry hung by habit.
 fn Game.rail_at_dusk(self) -> Rail {
   claim habit.only_dresses_free(@rail, result)
+  claim every item: Garment { result.times_hung(item) <= Int(item.arrives <= @week()) }
 
   var dusk = @rail
   habit.hang_up(edit dusk, @laundry())
@@ -211,12 +244,22 @@ pub fn Game.end_week(edit self) {
   claim @latest().night.clumps == tangling.new_clumps((old @rail).clumps(), @rail.clumps())
   claim tangling.clumps_hold(old @rail, @rail)
 
+  // Just the customers who were traded with this week pay, and the orders stay as they were.
+  claim @latest().paid == old @owing and @owing.is_empty() and @founders == old @founders
+
+  // A customer gives up just when the order's last week ends, and it has never been filled.
+  claim every customer: Customer {
+    @latest().gave_up.has(customer)
+      == (@history.size == customer.closes and times_paid(@history, customer) == 0)
+  }
+
   // The night goes as the roster said that it would.
   spec foreseen = (old self).tonight()
   claim outlook.foretells_falls(foreseen, @latest().night)
   claim outlook.warns_of_births(foreseen, @latest().night)
   claim outlook.warns_of_snags(foreseen, @latest().night)
 
+  gave_up = @out_of_patience()
   @rail = @rail_at_dusk()
   never_hung = @laundry()
   set_aside = @basket().filter(item => @set_aside.has(item))
@@ -224,7 +267,6 @@ pub fn Game.end_week(edit self) {
   stayed_up = @rail.garments()
   proof night.stays_up_if_suited(dusk, @rail, stayed_up)
   herd = @rail.hangers().map(member => member.shape)
-  gave_up = Customer.all.filter(customer => @is_last_chance(customer))
   @history.push(Week {
     night: events,
     stayed_up,
@@ -241,10 +283,42 @@ pub fn Game.end_week(edit self) {
   wear_some(stayed_up, edit @rail, edit @rng)
 }
 
-pub fn Week.points(self) -> Int {
+fn Week.points_for_clothes(self) -> Int {
   bonus = if @stayed_up.has(:gown) { gown_bonus } else { 0 }
-  payments = @paid.sum(customer => customer.points)
-  @stayed_up.size + bonus + payments - @night.falls.count(fall => fall.is_stretch())
+  @stayed_up.size + bonus - @night.falls.count(fall => fall.is_stretch())
 }
 
-pub fn Game.score(self) -> Int { @history.sum(week => week.points()) }
+pub fn Week.points(self) -> Int {
+  @points_for_clothes() + @paid.sum(customer => customer.points)
+}
+
+pub fn Game.score(self) -> Int {
+  // Each customer who has paid adds the order's points, once.
+  claim result
+    == @history.sum(week => week.points_for_clothes())
+      + Customer.all
+        .filter(customer => times_paid(@history, customer) > 0)
+        .sum(customer => customer.points)
+
+  proof add_up_by_customer(@history)
+  prove @history.sum(week => week.points())
+    == @history.sum(week => week.points_for_clothes())
+      + @history.sum(week => week.paid.sum(customer => customer.points))
+  prove every customer: Customer { 0 <= times_paid(@history, customer) <= 1 }
+  prove Customer.all.sum(customer => customer.points * times_paid(@history, customer))
+    == Customer.all
+      .filter(customer => times_paid(@history, customer) > 0)
+      .sum(customer => customer.points)
+  @history.sum(week => week.points())
+}
+
+proof fn add_up_by_customer(history: [Week]) {
+  claim history.sum(week => week.paid.sum(customer => customer.points))
+    == Customer.all.sum(customer => customer.points * times_paid(history, customer))
+
+  if history.last() is some(last) {
+    add_up_by_customer(history[..history.size - 1])
+    prove last.paid.sum(customer => customer.points)
+      == Customer.all.sum(customer => customer.points * last.paid.count_of(customer))
+  }
+}

@@ -64,7 +64,7 @@ pub data Register { next: Size = 0 }
 
 pub fn Register.christen(edit self, shape: Shape, herd: [Hanger]) -> Hanger {
   proved require herd.size < alphabet_size
-  claim result.shape == shape
+  claim result.shape == shape and not result.has_ribbon
   claim count_with_letter(herd, result.letter()) == 0
 
   for number in @next..@next + alphabet_size {
@@ -98,4 +98,22 @@ proof fn every_letter_takes_a_hanger(herd: [Hanger], first: Size) {
   }
 
   pigeonhole(numbers, number => number % alphabet_size, letters)
+}
+
+pub proof fn letters_limit_the_herd(herd: [Hanger]) {
+  require has_unique_initials(herd)
+  claim herd.size <= alphabet_size
+
+  count_below(herd, alphabet_size)
+}
+
+proof fn count_below(herd: [Hanger], end: Int) {
+  require has_unique_initials(herd), end >= 0
+  claim herd.count(member => member.letter() < end) <= end
+
+  if end > 0 {
+    count_below(herd, end - 1)
+    prove herd.count(member => member.letter() < end)
+      == herd.count(member => member.letter() < end - 1) + count_with_letter(herd, end - 1)
+  }
 }

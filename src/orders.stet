@@ -18,6 +18,13 @@ pub fn Customer.needs(self, founders: [Shape]) -> Needs {
   Needs { narrowest: width - 1, widest: width + 1, stiffness: @grade, hook: @grade }
 }
 
+pub spec fn fits(build: Shape, customer: Customer, founders: [Shape]) -> Bool {
+  founders.get(customer.founder) is some(founder)
+    and -1 <= build.width - founder.width <= 1
+    and build.stiffness >= customer.grade
+    and build.hook >= customer.grade
+}
+
 pub fn Customer.status(self, week: Int, is_filled: Bool) -> Status {
   if is_filled { return :filled }
   if week < @opens { :coming } else if week <= @closes { :open } else { :missed }

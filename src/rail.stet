@@ -183,14 +183,33 @@ pub fn Rail.pull(edit self, names: [Text]) {
   @places.retain(place => not names.any(name => place.has_hanger(name)))
 }
 
+// Just the place at `at` has changed, and it holds one bare hanger of this shape, with no ribbon.
+pub spec fn is_exchanged(was: Rail, now: Rail, at: Int, build: Shape) -> Bool {
+  0 <= at < was.places.size
+    and now.places.size == was.places.size
+    and (every other, place in now.places { other == at or place == was.places[other] })
+    and now.places[at] is :bare(newcomer)
+    and newcomer.shape == build
+    and not newcomer.has_ribbon
+}
+
 // Puts a new hanger in place of whatever is at `at`. It's named once those have gone, so there's an
 // initial for it even on a full rail.
 pub fn Rail.exchange(edit self, at: Size, build: Shape, edit register: Register) {
   require at < @places.size
+  proved require hanger.has_unique_initials(@census()) and @places[at].census().size > 0
+  claim is_exchanged(old self, self, at, build)
+  claim hanger.has_unique_initials(@census())
+  claim every item: Garment { @times_hung(item) <= (old self).times_hung(item) }
 
+  proof hanger.letters_limit_the_herd(@census())
+  proof count_without_place(@places, at)
   _ = @places.remove(at)
   newcomer = register.christen(build, @hangers())
+  spec others = @places
   @places.insert(at, :bare(newcomer))
+  proof count_without_place(@places, at)
+  prove @places[..at] + @places[at + 1..] == others
 }
 
 pub fn Rail.untangle(edit self, at: Size) {

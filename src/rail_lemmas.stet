@@ -57,3 +57,29 @@ pub proof fn has_one_holder(places: [Place], holder: Hanger, item: Garment) {
   require times_hung(places, item) <= 1, places.has(:dressed(holder, item))
   claim every place in places { place.garment() != item or place == :dressed(holder, item) }
 }
+
+proof fn count_without_place(places: [Place], at: Size) {
+  require at < places.size
+
+  spec others = places[..at] + places[at + 1..]
+  claim every letter: Int {
+    count_with_letter(census_of(places), letter)
+      == count_with_letter(census_of(others), letter)
+        + count_with_letter(places[at].census(), letter)
+  } by {
+    count_letter_by_places(places, letter)
+    count_letter_by_places(others, letter)
+  }
+}
+
+// No two hangers answer to the same name, even within one clump.
+pub proof fn name_picks_one_hanger(wardrobe: Rail, name: Str, one: Hanger) {
+  require hanger.has_unique_initials(wardrobe.census())
+  require wardrobe.has(one), one.answers_to(name)
+  claim every other: Hanger {
+    if wardrobe.has(other) and other.answers_to(name) { other.shape == one.shape }
+  } by {
+    prove wardrobe.census().has(one.identity()) and wardrobe.census().has(other.identity())
+    prove count_with_letter(wardrobe.census(), one.letter()) <= 1
+  }
+}
