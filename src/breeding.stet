@@ -147,7 +147,6 @@ pub fn breed(edit wardrobe: Rail, edit register: Register, edit rng: Rng) -> Lis
     }
 
     prove wardrobe.places[..at + 1] == wardrobe.places[..at] + [place]
-    proof rail.count_one_more_place(wardrobe.places[..at], place)
     proof rail.count_one_more_place(places, place)
     places.push(place)
     if cradles[at] is some(birth) {

@@ -68,7 +68,6 @@ proof fn count_without_place(places: [Place], at: Size) {
         + count_with_letter(places[at].census(), letter)
   } by {
     count_letter_by_places(places, letter)
-    count_letter_by_places(others, letter)
   }
 }
 
