@@ -21,3 +21,13 @@ expect_text 'Final score'
 } | "$PROGRAM" --seed 1 > out
 expect_text 'You take Agnes to the charity shop. You have 2 pulls left.'
 expect_text 'something jingles'
+
+# An order can only be filled once, however often it's tried.
+{
+  echo close
+  yes 'trade lionel with school' | head -n 10000
+  yes 'trade edith with school' | head -n 10000
+  echo close
+} | "$PROGRAM" --seed 6 > out
+[ "$(grep -c 'The school takes' out)" = 1 ] || { echo "expected just one trade"; exit 1; }
+expect_text '* The school paid 4 points.'
