@@ -14,6 +14,10 @@ commands, and `rules` explains breeding, tangles and the score. A game isn't sav
 The roster's notes say what `close` would do now, once habit has hung the basket. To keep a garment
 out of habit's reach for the week, `unhang` it.
 
+Four customers want your best hangers too. `orders` lists what each one wants, and when. While an
+order is open, `trade H with CUSTOMER` swaps a hanger that fits it for new stock, and earns its
+points when you close the door.
+
 Here is a first week with seed 1. It pairs off two good hangers, hangs the laundry, moves a dressed
 hanger in to keep the riffraff away from them, and gives three bad ones away:
 
@@ -38,12 +42,19 @@ All through a game:
 - A garment that's set aside is in the basket, so habit never hangs it. `unhang` sets aside any
   garment that has arrived, and nothing else does. That lasts just until you hang it by hand or the
   week ends.
+- An order's points are in the score just once if its customer has paid, and otherwise not at all.
+  Just those that you traded with in a week pay, when that week ends. A customer gives up just when
+  the order's last week ends unfilled.
 
 While the door is open:
 - Giving a hanger away removes its whole clump, and leaves the rest of the rail as it was. A name
   never matches two hangers in different places. Giving one by a name that it answers to works
   whenever you have a pull left, and costs one. A hanger answers to its name and its initial as
   they're printed. That either case will do, and that it answers to nothing else, is only tested.
+- A trade goes through just when the order is in its weeks and unfilled, the hanger that you named
+  fits it, and you have a pull left. It costs one, and draws no chance.
+- A trade takes just that hanger or its whole clump. It leaves one bare hanger in that place, with
+  the customer's shape and no ribbon, and the rest of the rail as it was.
 - Hanging, unhanging, keeping, releasing, moving and untangling leave the same hangers on the rail,
   with the same names and shapes.
 - A line changes nothing unless it's a chore that's accepted, or it closes the door.
@@ -61,7 +72,7 @@ Over each week, from the hanging by habit to the wearing of clothes afterward:
   recorded once, as up, fallen, never hung or set aside. Putting that record into words is only
   tested.
 
-If you close the door straight after reading the roster:
+If you close the door straight after reading the roster, whether or not you've traded:
 - Each "gets the" comes true, and habit hangs nothing else.
 - Just the garments marked "WILL FALL" fall, each for the flaw that was given.
 - No listed hanger breeds unless it said "may breed", or snags unless it said "crowded" or "may
@@ -78,7 +89,9 @@ The proofs are about commands that finish. They don't show that the game never c
 - The rest of what each chore does, such as where a move puts a clump, which hangers get ribbons and
   which ones habit picks, and the rest of the refusals and pulls. Random games compare all of these
   with a plain model.
-- The three new pulls each week, the score and the titles.
+- Each order's terms: its weeks, whose width it wants, its points and the hanger that it sends. Also
+  that hanger's name, which flaw a refusal blames, and who is said to fit.
+- The three new pulls each week, the points for clothes, and the titles.
 - Reading commands, that each runs the chore or the one week that it asks for, and all that's printed.
 - The balance. Over 100 seeds, a script that only hangs the laundry nearly always ends with a worse
   herd, and never hangs the gown. One that pairs off its best hangers always improves the herd, and
@@ -86,4 +99,5 @@ The proofs are about commands that finish. They don't show that the game never c
 
 ## What's checked as it runs
 The game stops with an error if its own code plays on after the wedding, hangs a garment on a clump,
-or goes out of range in an index or a sum. No test has made it do so.
+loses track of a hanger in a move or a trade, or goes out of range in an index or a sum. No test has
+made it do so.
