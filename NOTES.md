@@ -1,7 +1,11 @@
 # Notes
 
 ## Open questions
-None.
+- Where should `sort` put a clump? The ticket asks for all the hangers in order, and doesn't mention
+  clumps, but sorting tangled hangers one by one would pull them apart, against rule 9. So a clump
+  moves as one and keeps its own order, as it does in a `move`, and ranks as its greatest hanger by
+  that measure. Its other hangers may then look out of order in the roster. Ranking it by its
+  average, or putting clumps at one end, would keep rule 9 too.
 
 ## Rules that must always hold
 1. Only two empty hangers that I left next to each other can breed.
@@ -24,6 +28,9 @@ None.
 14. An order pays its points just once, and only if I traded a hanger that fits it while it was open.
 15. A trade takes just that hanger or its whole clump, and leaves just the promised hanger in its
     place.
+16. A sort leaves the same hangers on the rail, each with the garment and ribbon that it had, and
+    costs no pull.
+17. Sorting twice by the same measure leaves the rail as sorting once did.
 
 ## Other rules
 - A game lasts 16 weeks.
@@ -57,6 +64,10 @@ None.
   back.
 - Giving away, trading or untangling a clump costs one of the week's three pulls, however large it
   is. Unused pulls are lost. Moving is free.
+- `sort` rearranges the rail once, by width, stiffness (or "stiff") or hook, with the greatest on the
+  left. Hangers and clumps that tie stay in the order that they were in. It works with no pulls left,
+  draws no chance, and leaves the basket and what's set aside alone. Its answer is what `look` would
+  then print, even if nothing moved or the rail is empty.
 - Four customers each have one order, and are always told of in this sequence. A hanger fits if its
   width is within 1 of the founder's, whatever has become of that founder, and its stiffness and
   hook are both at least the grade. Orders draw no chance.
