@@ -2,43 +2,30 @@
 import unicode
 import ./game { Game }
 import ./prose
-import ./shape { Shape }
+import ./shape { Measure, Shape }
 
-table Measure | less: Str               | more: Str {
-  width       | "narrower"              | "wider"
-  stiffness   | "limper"                | "stiffer"
-  hook        | "more open in the hook" | "more curled in the hook"
-}
+fn total(measure: Measure, herd: [Shape]) -> Int { herd.sum(build => measure.taken_of(build)) }
 
-fn Measure.taken_of(self, build: Shape) -> Int {
-  match self {
-    :width => build.width
-    :stiffness => build.stiffness
-    :hook => build.hook
-  }
-}
-
-fn Measure.total(self, herd: [Shape]) -> Int { herd.sum(build => @taken_of(build)) }
-
-fn Measure.mean(self, herd: [Shape]) -> F64 {
+fn mean(measure: Measure, herd: [Shape]) -> F64 {
   require not herd.is_empty()
 
-  F64(@total(herd)) / F64(herd.size)
+  F64(total(measure, herd)) / F64(herd.size)
 }
 
 // This divides just once, since the gap between two rounded means can fall short of a threshold
 // that the true change meets.
-fn Measure.change_in_mean(self, founders: [Shape], herd: [Shape]) -> F64 {
+fn change_in_mean(measure: Measure, founders: [Shape], herd: [Shape]) -> F64 {
   require not founders.is_empty() and not herd.is_empty()
 
-  F64(@total(herd) * founders.size - @total(founders) * herd.size) / F64(herd.size * founders.size)
+  F64(total(measure, herd) * founders.size - total(measure, founders) * herd.size)
+    / F64(herd.size * founders.size)
 }
 
 // Returns none if the change is too small to notice.
-fn Measure.describe(self, change: F64) -> Text? {
+fn describe(measure: Measure, change: F64) -> Text? {
   if change.abs() < 0.5 { return none }
   degree = if change.abs() < 1.5 { "a little " } else if change.abs() < 4.0 { "" } else { "much " }
-  "{degree}{if change < 0.0 { @less } else { @more }}"
+  "{degree}{if change < 0.0 { measure.less } else { measure.more }}"
 }
 
 pub fn summary(founders: [Shape], herd: [Shape]) -> Text {
@@ -46,9 +33,9 @@ pub fn summary(founders: [Shape], herd: [Shape]) -> Text {
     return "The herd is extinct. The wardrobe has never been so quiet."
   }
 
-  means = Measure.all.map(measure => "{measure.name} {measure.mean(herd).to_fixed(1)}")
+  means = Measure.all.map(measure => "{measure.name} {mean(measure, herd).to_fixed(1)}")
   changes =
-    Measure.all.filter_map(measure => measure.describe(measure.change_in_mean(founders, herd)))
+    Measure.all.filter_map(measure => describe(measure, change_in_mean(measure, founders, herd)))
 
   trend = if changes.is_empty() { "hardly changed" } else { "grown {prose.list(changes)}" }
   "The herd of {herd.size} averages {prose.list(means)}. Since you began, it has {trend}."
@@ -57,7 +44,7 @@ pub fn summary(founders: [Shape], herd: [Shape]) -> Text {
 fn chart_row(label: Str, herd: [Shape]) -> List<Text> {
   var row: List<Text> = [label, "{herd.size}"]
   if herd.is_empty() { return row }
-  for measure in Measure.all { row.push(measure.mean(herd).to_fixed(1)) }
+  for measure in Measure.all { row.push(mean(measure, herd).to_fixed(1)) }
   row.push("#".repeat(herd.sum(build => build.strength()) / herd.size))
   row
 }

@@ -23,10 +23,10 @@ test "an empty wardrobe has no averages" {
 }
 
 test "a drift is noticed from a half, and is put more strongly from 1.5 and from 4" {
-  expect Measure.width.describe(each(-0.49, 0.0, 0.49)) is none
-  expect Measure.width.describe(each(0.5, 1.49)) == "a little wider"
-  expect Measure.width.describe(each(1.5, 3.99)) == "wider"
-  expect Measure.width.describe(4.0) == "much wider"
+  expect describe(:width, each(-0.49, 0.0, 0.49)) is none
+  expect describe(:width, each(0.5, 1.49)) == "a little wider"
+  expect describe(:width, each(1.5, 3.99)) == "wider"
+  expect describe(:width, 4.0) == "much wider"
 }
 
 test "the chart has a row for the founders, and one for each week's own herd" {

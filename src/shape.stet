@@ -12,6 +12,20 @@ pub type Grade = Int where min_grade <= it <= max_grade
 // A hook's grade is how far it curls around the rail.
 pub data Shape { width: Width, stiffness: Grade, hook: Grade }
 
+pub table Measure | less: Str               | more: Str {
+  width           | "narrower"              | "wider"
+  stiffness       | "limper"                | "stiffer"
+  hook            | "more open in the hook" | "more curled in the hook"
+}
+
+pub fn Measure.taken_of(self, build: Shape) -> Int {
+  match self {
+    :width => build.width
+    :stiffness => build.stiffness
+    :hook => build.hook
+  }
+}
+
 // What makes one hanger better than another. No width is best, since that depends on the garment.
 pub fn Shape.strength(self) -> Int { @stiffness + @hook }
 
