@@ -8,6 +8,7 @@ pub type Chore =
   | keep(List<Text>)
   | release(List<Text>)
   | move(List<Text>, Side, anchor: Text)
+  | sort(Measure)
   | give(List<Text>)
   | untangle(Text)
   | trade(Text, Customer)
@@ -93,6 +94,7 @@ pub fn Game.perform(edit self, chore: Chore) {
     :keep(names) => for at in @locate_all(names) { @rail.tie_ribbon(at) }
     :release(names) => for at in @locate_all(names) { @rail.untie_ribbon(at) }
     :move(names, side, anchor) => @move(@locate_all(names), side, @locate(anchor))
+    :sort(measure) => @rail.sort(measure)
     :give(names) => @give(names)
     :untangle(name) => @untangle(@locate(name))
     :trade(name, customer) => @trade(name, customer)

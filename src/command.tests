@@ -6,6 +6,9 @@ test "each chore is read, in any case and with any spacing" {
   expect parse("release a") == :chore(:release(["a"]))
   expect parse("move a b before c") == :chore(:move(["a", "b"], :before, "c"))
   expect parse("move a after c") == :chore(:move(["a"], :after, "c"))
+  expect parse("sort width") == :chore(:sort(:width))
+  expect parse(each("sort stiffness", "SORT Stiff")) == :chore(:sort(:stiffness))
+  expect parse("Sort HOOK") == :chore(:sort(:hook))
   expect parse("give a b") == :chore(:give(["a", "b"]))
   expect parse("untangle a") == :chore(:untangle("a"))
   expect parse("trade Edith with School") == :chore(:trade("edith", :school))

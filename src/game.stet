@@ -10,7 +10,7 @@ import ./night { Night }
 import ./orders { Customer, Status }
 import ./outlook { Outlook }
 import ./rail { Place, Rail, Side }
-import ./shape { Shape }
+import ./shape { Measure, Shape }
 import ./tangling
 
 pub const last_week = Garment.gown.arrives

@@ -4,7 +4,7 @@ import ./game { Chore, Game, Refusal }
 import ./garment { Garment }
 import ./hanger { Hanger }
 import ./orders { Customer }
-import ./shape { Shape }
+import ./shape { Measure, Shape }
 
 // Hangers that are tangled together share a group, which is the number of the first of them.
 data Peg { hanger: Hanger, group: Size, worn: Garment? }
@@ -86,6 +86,24 @@ fn Model.hang_laundry(edit self) {
   }
 }
 
+// Counts down the scale. Each hanger that's reached goes next, with all that it's tangled in.
+fn Model.sort(edit self, measure: Measure) {
+  var order = List<Size>()
+  for value in reverse 1..=50 {
+    for peg in @pegs {
+      is_reached = match measure {
+        :width => peg.hanger.shape.width == value
+        :stiffness => peg.hanger.shape.stiffness == value
+        :hook => peg.hanger.shape.hook == value
+      }
+
+      if is_reached { order.push_unique(peg.group) }
+    }
+  }
+
+  @pegs = order.flat_map(group => @pegs.filter(peg => peg.group == group))
+}
+
 // The terms are written out again here, apart from the game's own table.
 fn Model.trade(edit self, name: Str, customer: Customer) {
   offered = @peg_of(name)
@@ -153,6 +171,7 @@ fn Model.perform(edit self, chore: Chore) {
 
       @pegs = order.flat_map(group => @pegs.filter(peg => peg.group == group))
     }
+    :sort(measure) => @sort(measure)
     :give(names) => {
       groups = @groups_of(names)
       @spend(groups.size)
@@ -181,7 +200,7 @@ fn random_chore(state: Game, edit rng: Rng) -> Chore {
   name = random_name(state, edit rng)
   names = List.filled_by(1 + rng.below(4), _ => random_name(state, edit rng))
   item = Garment.all[rng.below(Garment.all.size)]
-  match rng.below(16) {
+  match rng.below(17) {
     0 => :hang_laundry
     1 => :unhang(item)
     2 => :keep(names)
@@ -191,6 +210,7 @@ fn random_chore(state: Game, edit rng: Rng) -> Chore {
     6 => :give(names)
     7 | 8 => :untangle(name)
     9..=12 => :trade(name, Customer.all[rng.below(Customer.all.size)])
+    13 => :sort(Measure.all[rng.below(Measure.all.size)])
     else => :hang(item, name)
   }
 }

@@ -3,7 +3,7 @@ part rail_lemmas
 
 import ./garment { Garment }
 import ./hanger { Hanger, Register, count_with_letter }
-import ./shape { Shape }
+import ./shape { Measure, Shape }
 
 pub const capacity = hanger.alphabet_size
 
@@ -250,4 +250,15 @@ pub fn Rail.line_up(edit self, chosen: [Size], side: Side, anchor: Size) {
 
 fn Rail.position_of(self, place: Place) -> Size {
   @places.find(place) else panic("a move keeps every place on the rail")
+}
+
+// A clump is sorted by its greatest hanger.
+fn Place.greatest(self, measure: Measure) -> Int {
+  @hangers().map(member => measure.taken_of(member.shape)).max()
+    else panic("every place holds a hanger")
+}
+
+// Puts the greatest on the left. Places that tie stay in the order that they were in.
+pub fn Rail.sort(edit self, measure: Measure) {
+  @places.sort_by_int(place => -place.greatest(measure))
 }

@@ -35,3 +35,26 @@ test "a hanger moves either way, with its garment or its clump" {
   expect moved(3, :before, 0) == "E A:tee BC D"
   expect moved(3, :after, 1) == "A:tee BC E D"
 }
+
+// The widths are Agnes's, Boris's and so on.
+fn sorted_by_width(drawing: Str, widths: [shape.Width]) -> Text {
+  var rail = rail_of(drawing)
+  for edit place in rail.places {
+    match edit place {
+      :bare(only) | :dressed(only, _) => only.shape.width = widths[only.number]
+      :clump(members) => for edit member in members { member.shape.width = widths[member.number] }
+    }
+  }
+
+  rail.sort(:width)
+  sketch_of(rail)
+}
+
+test "a clump is sorted as one by its greatest hanger, and keeps its own order" {
+  expect sorted_by_width("A BCD E:tee F", [44, 30, 45, 31, 46, 35]) == "E:tee BCD A F"
+}
+
+test "clumps and hangers that tie stay in their order" {
+  drawing = each("AB C DE", "DE C AB", "C DE AB")
+  expect sorted_by_width(drawing, [30, 42, 42, 42, 41]) == drawing
+}

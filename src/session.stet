@@ -87,6 +87,7 @@ fn confirm(chore: Chore, earlier: Game, state: Game) -> Text {
       changed = state.rail.places.filter(place => not earlier.rail.places.has(place))
       lines = changed.filter_map(place => tell_hanging(place))
     }
+    :sort(_) => return open_door(state)
     :give(_) => {
       gone = report.name_list(only_in(earlier, state))
       lines.push(prose.wrap("You take {gone} to the charity shop. {pulls}"))
