@@ -14,6 +14,9 @@ commands, and `rules` explains breeding, tangles and the score. A game isn't sav
 The roster's notes say what `close` would do now, once habit has hung the basket. To keep a garment
 out of habit's reach for the week, `unhang` it.
 
+`sort width`, `sort stiffness` and `sort hook` arrange the rail with the greatest on the left, for
+free. Ties stay in their order. A clump moves as one, to where its greatest hanger belongs.
+
 Four customers want your best hangers too. `orders` lists what each one wants, and when. While an
 order is open, `trade H with CUSTOMER` swaps a hanger that fits it for new stock, and earns its
 points when you close the door.

@@ -44,13 +44,14 @@ pub fn rules() -> Text {
               may snag, and curled hooks snag most. A clump can't breed or hold
               clothes. It moves as one, and comes out as one. The roster calls
               such a row "crowded". A shorter one "may tangle" if tonight's
-              young could bring it up to {tangling.crowd_size}.
+              young could bring it up to {tangling.crowd_size}. "sort" keeps a clump whole, and puts
+              it where its greatest hanger belongs.
     Orders    Each customer wants one hanger, in the weeks that "orders" lists.
               "trade" one that fits, and theirs takes its place, bare and ready
               to dress or breed that night. Yours leaves its garment in the
               basket. If it's tangled, its whole clump goes too, fit or not.
     Pulls     You have {game.pulls_a_week} a week. Each gives away or trades a hanger or a whole
-              clump, or untangles a clump. Hanging and moving are free.
+              clump, or untangles a clump. Hanging, moving and sorting are free.
     Score     Each week, 1 for each garment that stays up, less 1 for each knit
               that a wide hanger stretches. The gown is worth {game.gown_bonus} more. An
               order pays its points once, when you close the door on the week

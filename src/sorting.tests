@@ -94,3 +94,8 @@ test "the help lists sort just after move" {
     sort width|stiffness|hook  arrange the rail, greatest first
     """)
 }
+
+test "the rules say that sorting is free, and what it does with a clump" {
+  var state = Game.new(1)
+  expect play(edit state, "rules").contains(each("sorting are free", `"sort" keeps a clump whole`))
+}
