@@ -6,12 +6,13 @@ import ./hanger { Hanger }
 import ./orders { Customer }
 import ./rail { Place, Rail }
 import ./session
+import ./shape { Measure }
 
 pub fn random_line(edit rng: Rng) -> Text {
   first = Char('a' + u8(rng.below(26)))
   second = Char('a' + u8(rng.below(26)))
   item = Garment.all[rng.below(Garment.all.size)].name
-  match rng.below(16) {
+  match rng.below(17) {
     0 => "close"
     1 => "give {first}"
     2 => "untangle {first}"
@@ -22,6 +23,7 @@ pub fn random_line(edit rng: Rng) -> Text {
     7 => "move {first} before {second}"
     8 => "move {first} {second} after a"
     9..=12 => "trade {first} with {Customer.all[rng.below(Customer.all.size)].name}"
+    13 => "sort {Measure.all[rng.below(Measure.all.size)].name}"
     else => "hang {item} on {first}"
   }
 }
@@ -111,6 +113,17 @@ fn check_chore(line: Str, earlier: Game, state: Game) {
   expect census(state.rail.hangers()) == census(staying.flat_map(place => place.hangers()))
 }
 
+// A sort only reorders the places and shows them, and a second one moves nothing.
+fn check_sort(line: Str, page: Str, earlier: Game, state: Game) {
+  expect state.rail.places.size == earlier.rail.places.size
+  expect earlier.rail.places.all(place => state.rail.places.has(place))
+  expect state.pulls_left == earlier.pulls_left and state.set_aside == earlier.set_aside
+
+  var again = copy state
+  expect session.respond(edit again, "look").text == page
+  expect session.respond(edit again, line).text == page and again.rail == state.rail
+}
+
 // A trade that the player was told of.
 data Deal { customer: Customer, week: Int }
 
@@ -181,6 +194,8 @@ test "the rules hold whatever is typed" (seed: Int, typing_seed: Int) {
       expect Set.of(state.history[state.history.size - 1].set_aside) == Set.of(earlier.set_aside)
     } else if line.starts_with("trade") and reply.text.contains(" takes ") {
       deals.push(check_trade(line, earlier, state))
+    } else if line.starts_with("sort") {
+      check_sort(line, reply.text, earlier, state)
     } else {
       check_chore(line, earlier, state)
     }

@@ -31,3 +31,12 @@ expect_text 'something jingles'
 } | "$PROGRAM" --seed 6 > out
 [ "$(grep -c 'The school takes' out)" = 1 ] || { echo "expected just one trade"; exit 1; }
 expect_text '* The school paid 4 points.'
+
+# Sorting a full, tangled rail over and over costs no pull.
+{
+  echo 'keep a b c d e f g h i j k l m'
+  yes close | head -n 3
+  yes "$(printf 'sort width\nsort hook')" | head -n 10000
+} | "$PROGRAM" --seed 3 > out
+[ "$(grep -c 'Week 4 of 16 | 26 of 26 hangers | 3 pulls left' out)" = 10001 ] ||
+  { echo "expected a full rail and three pulls after each sort"; exit 1; }
