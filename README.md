@@ -60,6 +60,11 @@ While the door is open:
   the customer's shape and no ribbon, and the rest of the rail as it was.
 - Hanging, unhanging, keeping, releasing, moving and untangling leave the same hangers on the rail,
   with the same names and shapes.
+- A sort is never refused, and changes nothing but the rail's order. It leaves the same hangers, each
+  with its garment and ribbon, and each clump just as it was. It costs no pull, and draws no chance.
+- After a sort, the greatest is on the left and ties are in their old order, with each clump ranked
+  as its greatest hanger. Sorting again by the same measure moves nothing. That each measure reads
+  the right one of a hanger's three numbers is only tested.
 - A line changes nothing unless it's a chore that's accepted, or it closes the door.
 
 Over each week, from the hanging by habit to the wearing of clothes afterward:
@@ -102,5 +107,5 @@ The proofs are about commands that finish. They don't show that the game never c
 
 ## What's checked as it runs
 The game stops with an error if its own code plays on after the wedding, hangs a garment on a clump,
-loses track of a hanger in a move or a trade, or goes out of range in an index or a sum. No test has
-made it do so.
+loses track of a hanger in a move or a trade, sorts a clump with no hangers, or goes out of range in
+an index or a sum. No test has made it do so.

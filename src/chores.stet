@@ -73,6 +73,16 @@ pub fn Game.perform(edit self, chore: Chore) {
   // shapes.
   claim chore is :give(_) | :trade(_, _) or is_permutation(@rail.census(), (old @rail).census())
 
+  // A sort always works, and only reorders the places, so each hanger keeps its garment, its ribbon
+  // and its clump. The pulls, and all else in the game, stay as they were.
+  claim if chore is :sort(_) {
+    succeeds
+      and is_permutation(@rail.places, old @rail.places)
+      and identical(self, Game { ..old self, rail: @rail })
+  }
+
+  claim if chore is :sort(measure) { rail.is_sorted_from(old @rail, @rail, measure) }
+
   // Any garment that has arrived can be unhung.
   claim if chore is :unhang(item) { succeeds == (item.arrives <= @week()) }
 
@@ -99,6 +109,16 @@ pub fn Game.perform(edit self, chore: Chore) {
     :untangle(name) => @untangle(@locate(name))
     :trade(name, customer) => @trade(name, customer)
   }
+}
+
+// Nothing calls this. It's here for its claim: a second sort by the same measure moves nothing.
+pub fn sorting_twice_is_sorting_once(take state: Game, measure: Measure) -> Bool {
+  claim succeeds and result
+
+  state.perform(:sort(measure))
+  once = copy state.rail
+  state.perform(:sort(measure))
+  state.rail == once
 }
 
 // Whether the order is open, and the hanger with this name fits it.

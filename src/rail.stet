@@ -253,12 +253,32 @@ fn Rail.position_of(self, place: Place) -> Size {
 }
 
 // A clump is sorted by its greatest hanger.
-fn Place.greatest(self, measure: Measure) -> Int {
+pub fn Place.greatest(self, measure: Measure) -> Int {
+  claim every member in @members() { measure.taken_of(member.shape) <= result }
+  claim any member in @members() { measure.taken_of(member.shape) == result }
+
   @hangers().map(member => measure.taken_of(member.shape)).max()
     else panic("every place holds a hanger")
 }
 
-// Puts the greatest on the left. Places that tie stay in the order that they were in.
+// The same places, with the greatest on the left. Those that tie are in the order that they were
+// in.
+pub spec fn is_sorted_from(was: Rail, now: Rail, measure: Measure) -> Bool {
+  now.places.sorted((one, other) => one.greatest(measure) > other.greatest(measure))
+    and keeps_ties(
+      now.places,
+      was.places,
+      (one, other) => one.greatest(measure) > other.greatest(measure),
+    )
+}
+
 pub fn Rail.sort(edit self, measure: Measure) {
+  claim is_permutation(@places, old @places)
+  claim is_sorted_from(old self, self, measure)
+  claim every item: Garment { @times_hung(item) == (old self).times_hung(item) }
+  claim is_permutation(@census(), (old self).census()) by {
+    reordering_keeps_census(@places, old @places)
+  }
+
   @places.sort_by_int(place => -place.greatest(measure))
 }
