@@ -147,6 +147,8 @@ pub fn breed(edit wardrobe: Rail, edit register: Register, edit rng: Rng) -> Lis
     }
 
     prove wardrobe.places[..at + 1] == wardrobe.places[..at] + [place]
+
+    // Each push adds just that place's initials to the count.
     proof rail.count_one_more_place(places, place)
     places.push(place)
     if cradles[at] is some(birth) {
