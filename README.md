@@ -39,21 +39,22 @@ The report begins:
       (width 47, needs 35-40).
 
 ## What's proved
+The proofs cover what happens in the wardrobe. Reading what you type, including which hanger a name
+means, is only tested, and so is all that's printed. It isn't proved that the game never
+crashes.
+
 All through a game:
 - No two hangers share an initial, and there's always a free one for a newborn.
 - Each garment that has arrived is in the basket or on just one hanger. The others are in neither.
 - A garment that's set aside is in the basket, so habit never hangs it. `unhang` sets aside any
   garment that has arrived, and nothing else does. That lasts just until you hang it by hand or the
   week ends.
-- An order's points are in the score just once if its customer has paid, and otherwise not at all.
-  Just those that you traded with in a week pay, when that week ends. A customer gives up just when
-  the order's last week ends unfilled.
+- An order adds its points to the score once, at the end of the week in which you fill it. One that
+  you don't fill adds nothing. A customer gives up just when the order's last week ends unfilled.
 
 While the door is open:
-- Giving a hanger away removes its whole clump, and leaves the rest of the rail as it was. A name
-  never matches two hangers in different places. Giving one by a name that it answers to works
-  whenever you have a pull left, and costs one. A hanger answers to its name and its initial as
-  they're printed. That either case will do, and that it answers to nothing else, is only tested.
+- Giving a hanger away removes its whole clump, and leaves the rest of the rail as it was. You can
+  give away any one hanger while you have one of the week's pulls left, and it costs one.
 - A trade goes through just when the order is in its weeks and unfilled, the hanger that you named
   fits it, and you have a pull left. It costs one, and draws no chance.
 - A trade takes just that hanger or its whole clump. It leaves one bare hanger in that place, with
@@ -63,9 +64,9 @@ While the door is open:
 - A sort is never refused, and changes nothing but the rail's order. It leaves the same hangers, each
   with its garment and ribbon, and each clump just as it was. It costs no pull, and draws no chance.
 - After a sort, the greatest is on the left and ties are in their old order, with each clump ranked
-  as its greatest hanger. Sorting again by the same measure moves nothing. That each measure reads
-  the right one of a hanger's three numbers is only tested.
-- A line changes nothing unless it's a chore that's accepted, or it closes the door.
+  as its greatest hanger. Sorting again by the same measure moves nothing. That `sort width`
+  goes by width, and so on, is only tested.
+- A command that's refused changes nothing. Nor does one that only shows something, such as `look`.
 
 Over each week, from the hanging by habit to the wearing of clothes afterward:
 - Habit only dresses bare, untangled hangers that have no ribbon, and leaves the rest alone.
@@ -77,30 +78,30 @@ Over each week, from the hanging by habit to the wearing of clothes afterward:
 - A clump may grow, but it never comes apart.
 - The week's record has just the births, falls and new or grown clumps that happened, and the herd
   as it ended up. Each fall is blamed on a flaw that its hanger has. Each garment that you own is
-  recorded once, as up, fallen, never hung or set aside. Putting that record into words is only
-  tested.
+  recorded once, as up, fallen, never hung or set aside.
 
-If you close the door straight after reading the roster, whether or not you've traded:
+If the week passes straight after you read the roster:
 - Each "gets the" comes true, and habit hangs nothing else.
 - Just the garments marked "WILL FALL" fall, each for the flaw that was given.
 - No listed hanger breeds unless it said "may breed", or snags unless it said "crowded" or "may
   tangle". That those three notes appear only where they should is only tested.
 
-Those are proved of the facts behind the notes. Putting them into words is only tested.
-
-The proofs are about commands that finish. They don't show that the game never crashes.
+Those last two lists share a gap. `close` hangs the laundry in a step of its own before the week
+passes, so that it can tell you where it went. That this step does just what the roster said, and
+leaves the rest of the rail alone, is only tested.
 
 ## What's only tested
 - That bare neighbors do breed, that young draw evenly on both parents, and that crowds, and only
   crowds, tangle. The odds of births, snags and wearing are tested too.
 - That hangers keep their order over a week, with each young between its parents.
-- The rest of what each chore does, such as where a move puts a clump, which hangers get ribbons and
-  which ones habit picks, and the rest of the refusals and pulls. Random games compare all of these
-  with a plain model.
-- Each order's terms: its weeks, whose width it wants, its points and the hanger that it sends. Also
-  that hanger's name, which flaw a refusal blames, and who is said to fit.
+- The rest of what each command does, such as where a move puts a clump, which hangers get ribbons
+  and which ones habit picks, and the rest of the refusals and pulls. Random games compare all of
+  these with a plain model.
+- What each garment needs, and when it arrives.
+- Each order's terms: its weeks, the shape that it wants, its points and the hanger that it sends.
+  Also that hanger's name, which flaw a refusal blames, and who is said to fit.
 - The three new pulls each week, the points for clothes, and the titles.
-- Reading commands, that each runs the chore or the one week that it asks for, and all that's printed.
+- That each command does the job that it names, and that `close` passes just one week.
 - The balance. Over 100 seeds, a script that only hangs the laundry nearly always ends with a worse
   herd, and never hangs the gown. One that pairs off its best hangers always improves the herd, and
   hangs the gown about four times in ten.
