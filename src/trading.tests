@@ -11,6 +11,8 @@ fn reply_after(seed: Int, typed: Str) -> Text {
 
 fn in_week(week: Int) -> Text { "close;".repeat(week - 1) }
 
+const keep_all = "keep a b c d e f g h i j k l m"
+
 test "orders lists what each customer wants and pays" {
   expect reply_after(1, "orders") == """
     Weeks 2-5, coming: The school wants width 46-48, stiffness 8 and hook 8.
@@ -67,7 +69,29 @@ test "each open order follows the forecast, with the hangers that would do" {
 test "those that would do are named in rail order, even if they're dressed or tangled" {
   page = reply_after(19, "keep a b c d e;close;hang;move m before k;look")
   expect page.contains("Edith      38     13    11  ribbon, in Dennis's clump of 3")
-  expect page.ends_with("by week 5. Edith, Mabel,\nKitty and Lionel would do. See \"orders\".")
+  expect page.ends_with("""
+    by week 5. Edith (clump
+    of 3), Mabel, Kitty and Lionel would do. See "orders".
+    """)
+}
+
+test "a tangled hanger that would do is followed by the size of its clump" {
+  typed = "{keep_all};close;close;close"
+  expect reply_after(3, typed).ends_with("""
+    The school wants width 37-39, stiffness 8 and hook 8 by week 5. Kitty (clump
+    of 2), Sybil (clump of 2), Norris and Mabel would do. See "orders".
+    """)
+  expect reply_after(3, "{typed};trade kitty with school")
+    .starts_with("The school takes Kitty and Sybil, and sends")
+}
+
+test "a clump's note outlasts a sort, and goes when it's untangled" {
+  typed = "{keep_all};close;close;close;sort stiffness"
+  expect reply_after(3, typed).ends_with(
+    "Kitty (clump\nof 2), Sybil (clump of 2), Norris and Mabel would do. See \"orders\"."
+  )
+  expect reply_after(3, "{typed};untangle sybil;look")
+    .ends_with("by week 5. Kitty, Sybil,\nNorris and Mabel would do. See \"orders\".")
 }
 
 test "if no hanger would do, the paragraph only says what's wanted" {
