@@ -4,6 +4,8 @@ pub fn replace_rail(edit game: Game, drawn: Rail) { game.rail = drawn }
 
 pub fn change_luck(edit game: Game, seed: Int) { game.rng = random.new(seed) }
 
+pub fn restore_pulls(edit game: Game) { game.pulls_left = pulls_a_week }
+
 pub fn next_name(game: Game) -> Size { game.register.next }
 
 // Returns a new game whose hangers are strong enough for any customer, so that trades are common.

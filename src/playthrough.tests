@@ -4,6 +4,7 @@ import ./game { Game, Week }
 import ./garment { Garment }
 import ./hanger { Hanger }
 import ./orders { Customer }
+import ./prose
 import ./rail { Place, Rail }
 import ./session
 import ./shape { Measure }
@@ -145,6 +146,31 @@ fn check_trade(line: Str, earlier: Game, state: Game) -> Deal {
   Deal { customer, week: earlier.week() }
 }
 
+// Tries a trade on a copy of the game, with a pull to spare, and counts the hangers that leave.
+fn count_lost(take trial: Game, name: Str, customer: Customer) -> Int {
+  herd = trial.rail.hangers()
+  game.restore_pulls(edit trial)
+  _ = session.respond(edit trial, "trade {name} with {customer.name}")
+  staying = trial.rail.hangers()
+  herd.count(member => not staying.has(member))
+}
+
+// Each open order names just the hangers that it would take, and says how many would really leave.
+fn check_advice(page: Str, state: Game) {
+  for customer in Customer.all {
+    if state.status_of(customer) is not :open { continue }
+    var labels = List<Text>()
+    for member in state.rail.hangers() {
+      lost = count_lost(state, member.name(), customer)
+      if lost == 1 { labels.push(member.name()) }
+      if lost > 1 { labels.push("{member.name()} (clump of {lost})") }
+    }
+
+    advice = if labels.is_empty() { "" } else { "{prose.list(labels)} would do. " }
+    expect page.replace("\n", " ").contains("by week {customer.closes}. {advice}See \"orders\".")
+  }
+}
+
 // Each deal pays once, in its own week, and the other customers give up in their last.
 fn check_payments(page: Str, deals: [Deal], earlier: Game, state: Game) {
   var due = 0, news = List<Text>()
@@ -191,11 +217,13 @@ test "the rules hold whatever is typed" (seed: Int, typing_seed: Int) {
       check_names(state)
       check_report(reply.text, state)
       check_payments(reply.text, deals, earlier, state)
+      check_advice(reply.text, state)
       expect Set.of(state.history[state.history.size - 1].set_aside) == Set.of(earlier.set_aside)
     } else if line.starts_with("trade") and reply.text.contains(" takes ") {
       deals.push(check_trade(line, earlier, state))
     } else if line.starts_with("sort") {
       check_sort(line, reply.text, earlier, state)
+      check_advice(reply.text, state)
     } else {
       check_chore(line, earlier, state)
     }
