@@ -31,6 +31,8 @@
 16. A sort leaves the same hangers on the rail, each with the garment and ribbon that it had, and
     costs no pull.
 17. Sorting twice by the same measure leaves the rail as sorting once did.
+18. If I trade a hanger straight after reading that it would do, just as many hangers leave as its
+    note said, or just that one if it had no note.
 
 ## Other rules
 - A game lasts 16 weeks.
@@ -80,7 +82,9 @@
   | museum | 11-14 | Dennis | 14 | 12 | 37, 14, 17 |
 
 - An order is open in its weeks, both ends included, until it's filled. While it's open, the
-  forecast names every hanger that fits it, even a dressed or tangled one, in rail order.
+  forecast names every hanger that fits it, even a dressed or tangled one, in rail order, and even
+  if no pull is left to trade it. Each tangled one is followed by "(clump of N)", where N counts its
+  whole clump, itself included, whether or not the others fit. A line may break inside that note.
 - In a trade, only the hanger that's named has to fit, and not the rest of its clump. The customer's
   hanger comes bare, untangled and without a ribbon, and is named as a newborn would be once the
   others have gone. It's no birth and no founder, but is like any other hanger from then on.

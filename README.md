@@ -19,7 +19,8 @@ free. Ties stay in their order. A clump moves as one, to where its greatest hang
 
 Four customers want your best hangers too. `orders` lists what each one wants, and when. While an
 order is open, `trade H with CUSTOMER` swaps a hanger that fits it for new stock, and earns its
-points when you close the door.
+points when you close the door. A tangled hanger takes its whole clump with it, so the order marks it,
+as in "Kitty (clump of 2) and Norris would do."
 
 Here is a first week with seed 1. It pairs off two good hangers, hangs the laundry, moves a dressed
 hanger in to keep the riffraff away from them, and gives three bad ones away:
@@ -100,6 +101,8 @@ leaves the rest of the rail alone, is only tested.
 - What each garment needs, and when it arrives.
 - Each order's terms: its weeks, the shape that it wants, its points and the hanger that it sends.
   Also that hanger's name, which flaw a refusal blames, and who is said to fit.
+- That a hanger's "(clump of N)" says how many a trade of it takes, and that one with no note goes
+  alone. Random games try each of those trades.
 - The three new pulls each week, the points for clothes, and the titles.
 - That each command does the job that it names, and that `close` passes just one week.
 - The balance. Over 100 seeds, a script that only hangs the laundry nearly always ends with a worse

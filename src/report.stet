@@ -8,7 +8,7 @@ import ./hanger { Hanger }
 import ./night { Fall }
 import ./orders { Customer }
 import ./prose
-import ./rail
+import ./rail { Place }
 import ./shape { Shape }
 
 pub fn name_list(members: [Hanger]) -> Text { prose.list(members.map(member => "{member.name()}")) }
@@ -116,13 +116,20 @@ fn tell_order(state: Game, customer: Customer) -> Text {
   "The {customer.name} wants {tell_needs(customer.needs(state.founders))}"
 }
 
+// Names the hangers here that fit. A trade takes a whole clump, so a tangled one comes with a note.
+fn tell_fitting(place: Place, needs: Needs) -> List<Text> {
+  note = if place is :clump(members) { " (clump of {members.size})" } else { "" }
+  fitting = place.hangers().filter(member => needs.flaw_in(member.shape) is none)
+  fitting.map(member => "{member.name()}{note}")
+}
+
 // Returns a paragraph for each order that can be filled this week.
 pub fn open_orders(state: Game) -> List<Text> {
   Customer.all.filter(customer => state.status_of(customer) is :open).map(customer => {
     needs = customer.needs(state.founders)
-    fitting = state.rail.hangers().filter(member => needs.flaw_in(member.shape) is none)
+    fitting = state.rail.places.flat_map(place => tell_fitting(place, needs))
     var sentences: List<Text> = ["{tell_order(state, customer)} by week {customer.closes}."]
-    if not fitting.is_empty() { sentences.push("{name_list(fitting)} would do.") }
+    if not fitting.is_empty() { sentences.push("{prose.list(fitting)} would do.") }
     sentences.push(`See "orders".`)
     prose.wrap(sentences.join(" "))
   })
