@@ -145,6 +145,25 @@ test "a full rail can trade, and the newcomer gets the initial that was freed" {
   expect reply_after(6719, "{typed};look").starts_with("Week 3 of 16 | 26 of 26 hangers |")
 }
 
+test "a customer doesn't send back the name that it took, and later names go on from there" {
+  typed = "{keep_all};close;close;give z;close;give z;close;trade olive with school"
+  expect reply_after(21, typed).starts_with("The school takes Olive, and sends Otto: width 42,")
+  expect reply_after(21, "{typed};keep olive") == `No hanger answers to "olive".`
+  expect reply_after(21, "{typed};keep o;give z;close").contains("* Otto and Mabel had Zelda:")
+}
+
+test "a customer doesn't send back any name from the clump that it took" {
+  // The next free name is Kitty, and a week later it's Sybil.
+  typed = "{keep_all};close;give d u;close;give t;close;{each("", "give q;close;")}"
+  expect reply_after(1017, "{typed}trade sybil with school")
+    .starts_with("The school takes Kitty and Sybil, and sends Keith: width 42,")
+}
+
+test "a newborn may get the name of a hanger that left that week" {
+  expect reply_after(21, "{keep_all};close;close;give z;close;give z;close;give olive;close")
+    .contains("* Lionel and Mabel had Olive:")
+}
+
 test "a trade is refused for the first reason that applies" {
   expect reply_after(1, each("trade g", "trade g h with school", "trade z h with zoo"))
     == "Put it like this: trade H with CUSTOMER"
