@@ -47,7 +47,8 @@ pub fn Game.perform(edit self, chore: Chore) {
       and (fails or @pulls_left == old @pulls_left - 1)
   }
 
-  // A trade takes just the named hanger or its clump, and leaves the promised one in its place.
+  // A trade takes just the named hanger or its clump, and leaves the promised one in its place,
+  // under a name that none of them had.
   claim if succeeds and chore is :trade(name, customer) {
     (old @rail.places).count(place => place.has_hanger(name)) == 1
       and any at, place in old @rail.places {

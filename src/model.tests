@@ -125,11 +125,16 @@ fn Model.trade(edit self, name: Str, customer: Customer) {
   @filled.add(customer)
 
   at = @pegs.find_where(peg => peg.group == offered.group) else panic("it's on the rail")
+  taken = @pegs.filter(peg => peg.group == offered.group).map(peg => "{peg.hanger.name()}")
   @pegs.retain(peg => peg.group != offered.group)
-  while @pegs.any(peg => peg.hanger.number % 26 == @next_name % 26) { @next_name += 1 }
-  newcomer = Hanger { number: @next_name, shape: sent }
+  var newcomer = Hanger { number: @next_name, shape: sent }
+  while taken.has(newcomer.name())
+      or @pegs.any(peg => peg.hanger.number % 26 == newcomer.number % 26) {
+    newcomer.number += 1
+  }
+
   @pegs.insert(at, Peg { hanger: newcomer, group: newcomer.number, worn: none })
-  @next_name += 1
+  @next_name = newcomer.number + 1
 }
 
 fn Model.perform(edit self, chore: Chore) {

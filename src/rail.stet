@@ -184,6 +184,7 @@ pub fn Rail.pull(edit self, names: [Text]) {
 }
 
 // Just the place at `at` has changed, and it holds one bare hanger of this shape, with no ribbon.
+// That hanger can't be mistaken for any that left, since it has none of their names.
 pub spec fn is_exchanged(was: Rail, now: Rail, at: Int, build: Shape) -> Bool {
   0 <= at < was.places.size
     and now.places.size == was.places.size
@@ -191,6 +192,7 @@ pub spec fn is_exchanged(was: Rail, now: Rail, at: Int, build: Shape) -> Bool {
     and now.places[at] is :bare(newcomer)
     and newcomer.shape == build
     and not newcomer.has_ribbon
+    and every gone in was.places[at].members() { gone.name() != newcomer.name() }
 }
 
 // Puts a new hanger in place of whatever is at `at`. It's named once those have gone, so there's an

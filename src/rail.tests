@@ -23,6 +23,20 @@ test "an untangled clump stays where it was" {
   expect sketch_of(rail) == "A B C D EF"
 }
 
+test "a full rail has a new name for an exchange, whatever the clump and the next name are" {
+  alphabet = "ABCDEFGHIJKLMNOPQRSTUVWXYZ"
+  size = each(1..=26)
+  full = rail_of("{alphabet[..size]} {alphabet[size..]}")
+  for next in 26..26 + 78 {
+    var rail = copy full, register = Register { next }
+    rail.exchange(0, sketch.sturdy, edit register)
+    newcomer = rail.hangers()[0]
+    expect full.hangers().all(member => member.name() != newcomer.name())
+    expect alphabet[..size].contains(newcomer.initial())
+    expect register.next == newcomer.number + 1
+  }
+}
+
 fn moved(from: Size, side: Side, anchor: Size) -> Text {
   var rail = rail_of("A:tee BC D E")
   rail.move(from, side, anchor)
