@@ -33,6 +33,8 @@
 17. Sorting twice by the same measure leaves the rail as sorting once did.
 18. If I trade a hanger straight after reading that it would do, just as many hangers leave as its
     note said, or just that one if it had no note.
+19. A customer's hanger never has the name of a hanger that the same trade took, and no trade fails
+    for want of a name.
 
 ## Other rules
 - A game lasts 16 weeks.
@@ -86,8 +88,12 @@
   if no pull is left to trade it. Each tangled one is followed by "(clump of N)", where N counts its
   whole clump, itself included, whether or not the others fit. A line may break inside that note.
 - In a trade, only the hanger that's named has to fit, and not the rest of its clump. The customer's
-  hanger comes bare, untangled and without a ribbon, and is named as a newborn would be once the
-  others have gone. It's no birth and no founder, but is like any other hanger from then on.
+  hanger comes bare, untangled and without a ribbon. It's no birth and no founder, but is like any
+  other hanger from then on.
+- The customer's hanger is named as a newborn would be once the others have gone, except that the
+  names of all that this trade takes are passed over. It may share an initial with one of them, and
+  later newcomers' names go on from the one that it got. A newborn, or another trade's hanger, may
+  get the name of a hanger that left earlier, even in the same week.
 - A trade is refused for the first of these: its wording, an unknown customer, an unknown hanger, an
   order that isn't open, a flaw (ranked as for garments), and having no pull left.
 - Each week scores 1 for each garment that stayed up, less 1 for each knit that was stretched. The

@@ -60,6 +60,8 @@ While the door is open:
   fits it, and you have a pull left. It costs one, and draws no chance.
 - A trade takes just that hanger or its whole clump. It leaves one bare hanger in that place, with
   the customer's shape and no ribbon, and the rest of the rail as it was.
+- The customer's hanger never has the name of one that the same trade took, and there's always a
+  name for it, even on a full rail.
 - Hanging, unhanging, keeping, releasing, moving and untangling leave the same hangers on the rail,
   with the same names and shapes.
 - A sort is never refused, and changes nothing but the rail's order. It leaves the same hangers, each
@@ -100,7 +102,7 @@ leaves the rest of the rail alone, is only tested.
   these with a plain model.
 - What each garment needs, and when it arrives.
 - Each order's terms: its weeks, the shape that it wants, its points and the hanger that it sends.
-  Also that hanger's name, which flaw a refusal blames, and who is said to fit.
+  Also which name that hanger gets, which flaw a refusal blames, and who is said to fit.
 - That a hanger's "(clump of N)" says how many a trade of it takes, and that one with no note goes
   alone. Random games try each of those trades.
 - The three new pulls each week, the points for clothes, and the titles.

@@ -15,9 +15,13 @@ const roll_call = """
 
 const names: List<Text> = roll_call.words().map(name => "{name}")
 
-// The build works this out, so that proofs can rely on it.
+// The build works these two out, so that proofs can rely on them.
 const is_in_order: Bool = every at, name in names {
   name.size > 0 and name[0] == 'A' + at % alphabet_size
+}
+
+const changes_each_round: Bool = every at, name in names {
+  name != names[(at + alphabet_size) % names.size]
 }
 
 // `number` says which name it has. The player ties a ribbon on a hanger to keep it for breeding.
@@ -62,21 +66,36 @@ pub fn Hanger.answers_to(self, word: Str) -> Bool {
 // Hands out names in alphabetical order, so that an initial rests before it's used again.
 pub data Register { next: Size = 0 }
 
-pub fn Register.christen(edit self, shape: Shape, herd: [Hanger]) -> Hanger {
-  proved require herd.size < alphabet_size
+// Gives the next name whose initial is free in `herd`, and that none of `replaced` has.
+pub fn Register.christen(
+  edit self,
+  shape: Shape,
+  herd: [Hanger],
+  replaced: [Hanger] = [],
+) -> Hanger {
+  proved require herd.size < alphabet_size and has_unique_initials(replaced)
   claim result.shape == shape and not result.has_ribbon
   claim count_with_letter(herd, result.letter()) == 0
+  claim every gone in replaced { gone.name() != result.name() }
 
-  for number in @next..@next + alphabet_size {
+  // If a free initial's name is passed over, the next round of the alphabet has another for it.
+  for number in @next..@next + 2 * alphabet_size {
+    invariant every tried in @next..number { is_taken(herd, tried) or has_name(replaced, tried) }
+
     young = Hanger { number, shape }
+    if replaced.any(gone => gone.name() == young.name()) { continue }
     if herd.all(other => other.initial() != young.initial()) {
       @next = number + 1
       return young
     }
   }
 
-  // This is never reached: a herd that had taken every letter would have at least that many
-  // hangers.
+  // This is never reached: no letter has both of its names passed over, and a herd that had taken
+  // every letter would have at least that many hangers.
+  prove every number in @next..@next + alphabet_size { is_taken(herd, number) } by {
+    one_name_of_two_is_free(replaced, number)
+  }
+
   prove false by { every_letter_takes_a_hanger(herd, @next) }
   panic("the rail holds no more hangers than there are letters")
 }
@@ -84,6 +103,21 @@ pub fn Register.christen(edit self, shape: Shape, herd: [Hanger]) -> Hanger {
 // Whether the initial that goes with this number is in use.
 spec fn is_taken(herd: [Hanger], number: Int) -> Bool {
   any member in herd { member.letter() == number % alphabet_size }
+}
+
+// Whether the name that goes with this number is in use.
+spec fn has_name(herd: [Hanger], number: Int) -> Bool {
+  require number >= 0
+
+  any member in herd { member.name() == names[number % names.size] }
+}
+
+proof fn one_name_of_two_is_free(herd: [Hanger], number: Int) {
+  require has_unique_initials(herd), number >= 0
+  claim not has_name(herd, number) or not has_name(herd, number + alphabet_size)
+
+  prove is_in_order and changes_each_round
+  prove count_with_letter(herd, number % alphabet_size) <= 1
 }
 
 proof fn every_letter_takes_a_hanger(herd: [Hanger], first: Size) {

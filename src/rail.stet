@@ -196,7 +196,7 @@ pub spec fn is_exchanged(was: Rail, now: Rail, at: Int, build: Shape) -> Bool {
 }
 
 // Puts a new hanger in place of whatever is at `at`. It's named once those have gone, so there's an
-// initial for it even on a full rail.
+// initial for it even on a full rail, but their names are passed over.
 pub fn Rail.exchange(edit self, at: Size, build: Shape, edit register: Register) {
   require at < @places.size
   proved require hanger.has_unique_initials(@census()) and @places[at].census().size > 0
@@ -206,8 +206,8 @@ pub fn Rail.exchange(edit self, at: Size, build: Shape, edit register: Register)
 
   proof hanger.letters_limit_the_herd(@census())
   proof count_without_place(@places, at)
-  _ = @places.remove(at)
-  newcomer = register.christen(build, @hangers())
+  replaced = @places.remove(at).hangers()
+  newcomer = register.christen(build, @hangers(), replaced)
   spec others = @places
   @places.insert(at, :bare(newcomer))
   proof count_without_place(@places, at)
