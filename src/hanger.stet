@@ -44,7 +44,6 @@ pub spec fn has_unique_initials(herd: [Hanger]) -> Bool {
 pub fn Hanger.name(self) -> Str {
   claim result.size > 0 and result[0] == 'A' + @letter()
 
-  prove is_in_order
   names[@number % names.size]
 }
 
@@ -90,12 +89,13 @@ pub fn Register.christen(
     }
   }
 
-  // This is never reached: no letter has both of its names passed over, and a herd that had taken
-  // every letter would have at least that many hangers.
+  // No letter had both of its names passed over, so the herd must have taken every one.
   prove every number in @next..@next + alphabet_size { is_taken(herd, number) } by {
     one_name_of_two_is_free(replaced, number)
   }
 
+  // This is never reached: a herd that had taken every letter would have at least that many
+  // hangers.
   prove false by { every_letter_takes_a_hanger(herd, @next) }
   panic("the rail holds no more hangers than there are letters")
 }
