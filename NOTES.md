@@ -1,11 +1,7 @@
 # Notes
 
 ## Open questions
-- Where should `sort` put a clump? The ticket asks for all the hangers in order, and doesn't mention
-  clumps, but sorting tangled hangers one by one would pull them apart, against rule 9. So a clump
-  moves as one and keeps its own order, as it does in a `move`, and ranks as its greatest hanger by
-  that measure. Its other hangers may then look out of order in the roster. Ranking it by its
-  average, or putting clumps at one end, would keep rule 9 too.
+None.
 
 ## Rules that must always hold
 1. Only two empty hangers that I left next to each other can breed.
@@ -69,7 +65,8 @@
 - Giving away, trading or untangling a clump costs one of the week's three pulls, however large it
   is. Unused pulls are lost. Moving is free.
 - `sort` rearranges the rail once, by width, stiffness (or "stiff") or hook, with the greatest on the
-  left. Hangers and clumps that tie stay in the order that they were in. It works with no pulls left,
+  left. A clump sorts as one, keeps its own order, and ranks as its greatest hanger by that measure.
+  Hangers and clumps that tie stay in the order that they were in. It works with no pulls left,
   draws no chance, and leaves the basket and what's set aside alone. Its answer is what `look` would
   then print, even if nothing moved or the rail is empty.
 - Four customers each have one order, and are always told of in this sequence. A hanger fits if its
@@ -104,4 +101,5 @@
 - The final score earns one of five titles, which change at 95, 120, 150 and 185.
 - A report's drift is the change in the herd's average since the founders. One of less than 0.5
   isn't mentioned, one of less than 1.5 is "a little", and one of 4 or more is "much".
-- The end of input ends the game quietly. Giving away the last hanger doesn't end it.
+- A game isn't saved, `quit` doesn't ask first, and the end of input ends the game quietly. Giving
+  away the last hanger doesn't end it.

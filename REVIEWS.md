@@ -1,4 +1,6 @@
 # Reviews
+The owner has since settled all four questions in the two reviews of 2027-01-08, and NOTES.md has the
+rules that came of them.
 
 ## 2027-01-08, at a26e19f
 No bug found.
