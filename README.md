@@ -19,8 +19,8 @@ free. Ties stay in their order. A clump moves as one, to where its greatest hang
 
 Four customers want your best hangers too. `orders` lists what each one wants, and when. While an
 order is open, `trade H with CUSTOMER` swaps a hanger that fits it for new stock, and earns its
-points when you close the door. A tangled hanger takes its whole clump with it, so the order marks it,
-as in "Kitty (clump of 2) and Norris would do."
+points when you close the door. A tangled hanger takes its whole clump with it, so the order marks
+it, as in "Kitty (clump of 2) and Norris would do."
 
 Here is a first week with seed 1. It pairs off two good hangers, hangs the laundry, moves a dressed
 hanger in to keep the riffraff away from them, and gives three bad ones away:

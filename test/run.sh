@@ -40,3 +40,14 @@ expect_text '* The school paid 4 points.'
 } | "$PROGRAM" --seed 3 > out
 [ "$(grep -c 'Week 4 of 16 | 26 of 26 hangers | 3 pulls left' out)" = 10001 ] ||
   { echo "expected a full rail and three pulls after each sort"; exit 1; }
+
+# An order marks a clump every time it's read, and a full rail has a new name for the trade.
+{
+  printf '%s\n' 'keep a b c d e f g h i j k l m' close 'give d u' close 'give t' close
+  yes look | head -n 10000
+  echo 'trade sybil with school'
+} | "$PROGRAM" --seed 1017 > out
+[ "$(grep -cF 'Sybil (clump of 2) would do.' out)" = 10003 ] ||
+  { echo "expected Sybil's clump after each close and each look"; exit 1; }
+expect_text 'Week 4 of 16 | 26 of 26 hangers'
+expect_text 'The school takes Kitty and Sybil, and sends Keith:'
