@@ -7,30 +7,26 @@ None.
 1. Only two empty hangers that I left next to each other can breed.
 2. A young hanger's width, stiffness and hook are each within 2 of its parents' range.
 3. A garment stays up if its hanger suits it, and never otherwise.
-4. Pulling out a tangled hanger brings out its whole clump, and nothing else.
-5. Trades aside, no hanger appears unless it's born or vanishes unless I give it away. I never lose
-   a garment.
-6. A command that's refused changes nothing.
-7. If I always use the best hangers for clothes, the herd tends to get worse. If I let the best
-   ones breed, it tends to get better.
-8. No two hangers share an initial, and no garment hangs in two places.
-9. A hanger never changes its name or its shape, and a clump only comes apart if I untangle it.
-10. A report tells of all the births, clumps and falls that happened, and of no others.
-11. If I close straight after reading the roster, just the garments marked "WILL FALL" fall, and
-    each "gets the" comes true.
-12. On that night, no listed hanger breeds unless it said "may breed", or snags unless it said
-    "crowded" or "may tangle".
-13. Habit never hangs a garment that I set aside this week.
-14. An order pays its points just once, and only if I traded a hanger that fits it while it was open.
-15. A trade takes just that hanger or its whole clump, and leaves just the promised hanger in its
-    place.
-16. A sort leaves the same hangers on the rail, each with the garment and ribbon that it had, and
-    costs no pull.
-17. Sorting twice by the same measure leaves the rail as sorting once did.
-18. If I trade a hanger straight after reading that it would do, just as many hangers leave as its
+4. Giving away or trading a hanger takes just that hanger or, if it's tangled, its whole clump. A
+   trade leaves just the promised hanger in its place.
+5. Trades aside, no hanger appears unless it's born or vanishes unless I give it away.
+6. A hanger never changes its name or its shape, and a clump only comes apart if I untangle it.
+7. No two hangers share an initial. A customer's hanger never has the name of one that the same
+   trade took, and no trade fails for want of a name.
+8. I never lose a garment, and none hangs in two places.
+9. Habit never hangs a garment that I set aside this week.
+10. A command that's refused changes nothing.
+11. A sort leaves the same hangers on the rail, each with the garment and ribbon that it had, and
+    costs no pull. A second sort by the same measure moves nothing.
+12. If I close straight after reading the roster, each "gets the" comes true, and just the garments
+    marked "WILL FALL" fall. No listed hanger breeds unless it said "may breed", or snags unless it
+    said "crowded" or "may tangle".
+13. A report tells of all the births, clumps and falls that happened, and of no others.
+14. If I trade a hanger straight after reading that it would do, just as many hangers leave as its
     note said, or just that one if it had no note.
-19. A customer's hanger never has the name of a hanger that the same trade took, and no trade fails
-    for want of a name.
+15. An order pays its points just once, and only if I traded a hanger that fits it while it was open.
+16. If I always use the best hangers for clothes, the herd tends to get worse. If I let the best
+    ones breed, it tends to get better.
 
 ## Other rules
 - A game lasts 16 weeks.
