@@ -89,10 +89,6 @@ If the week passes straight after you read the roster:
 - No listed hanger breeds unless it said "may breed", or snags unless it said "crowded" or "may
   tangle". That those three notes appear only where they should is only tested.
 
-Those last two lists share a gap. `close` hangs the laundry in a step of its own before the week
-passes, so that it can tell you where it went. That this step does just what the roster said, and
-leaves the rest of the rail alone, is only tested.
-
 ## What's only tested
 - That bare neighbors do breed, that young draw evenly on both parents, and that crowds, and only
   crowds, tangle. The odds of births, snags and wearing are tested too.

@@ -9,7 +9,7 @@ import ./hanger { Hanger, Register }
 import ./night { Night }
 import ./orders { Customer, Status }
 import ./outlook { Outlook }
-import ./rail { Place, Rail, Side }
+import ./rail { Hanging, Place, Rail, Side }
 import ./shape { Measure, Shape }
 import ./tangling
 
@@ -20,6 +20,7 @@ const spare_founders = 6
 
 // What came of one week.
 pub data Week {
+  hung_by_habit: List<Hanging> = [],  // as the door closed
   night: Night,
   stayed_up: List<Garment>,
   never_hung: List<Garment>,  // for want of hangers
@@ -186,6 +187,13 @@ pub fn Game.end_week(edit self) {
   claim @history.size == old @history.size + 1 and (old @history).is_prefix_of(@history)
   spec dusk = (old self).rail_at_dusk()
 
+  // What's put down to habit is just what hung at dusk, and wasn't there when the player left off.
+  claim every holder: Hanger, item: Garment {
+    @latest().hung_by_habit.has(Hanging { garment: item, hanger: holder })
+      == (dusk.places.has(:dressed(holder, item))
+        and not (old @rail.places).has(:dressed(holder, item)))
+  }
+
   // Only neighbors that both the player and habit left bare breed, and their young take after them.
   claim every birth in @latest().night.births {
     breeding.is_born_of_neighbors(birth, old @rail.places)
@@ -260,7 +268,8 @@ pub fn Game.end_week(edit self) {
   claim outlook.warns_of_snags(foreseen, @latest().night)
 
   gave_up = @out_of_patience()
-  @rail = @rail_at_dusk()
+  as_left = replace(edit @rail, @rail_at_dusk())
+  hung_by_habit = @rail.hung_since(as_left)
   never_hung = @laundry()
   set_aside = @basket().filter(item => @set_aside.has(item))
   events = night.pass(edit @rail, edit @register, edit @rng)
@@ -268,6 +277,7 @@ pub fn Game.end_week(edit self) {
   proof night.stays_up_if_suited(dusk, @rail, stayed_up)
   herd = @rail.hangers().map(member => member.shape)
   @history.push(Week {
+    hung_by_habit,
     night: events,
     stayed_up,
     never_hung,

@@ -33,14 +33,35 @@ fn census(herd: [Hanger]) -> List<Text> {
   herd.map(member => "{member.number} {member.shape}").sorted()
 }
 
-fn check_night(dusk: Rail, state: Game) {
+// Returns the rail once habit has hung the laundry. The model in model.tests checks that chore.
+fn dusk_after(take earlier: Game) -> Rail {
+  earlier.perform(:hang_laundry)
+  earlier.rail
+}
+
+// "Out of habit" tells of each garment that was hung as the door closed, and of no others.
+fn check_habit(page: Str, as_left: Rail, dusk: Rail) {
+  var hung = List<Text>()
+  for at, place in dusk.places {
+    if place is :dressed(holder, item) and as_left.places[at] is :bare(_) {
+      hung.push("the {item.name} on {holder.name()}")
+    }
+  }
+
+  (opening, _) = page.replace("\n", " ").cut_text("--- Week")
+  expect opening.trim()
+    == if hung.is_empty() { "" } else { "Out of habit, you hang {prose.list(hung)}." }
+}
+
+// `as_left` is the rail as the player left it, and `dusk` is that rail after habit.
+fn check_night(as_left: Rail, dusk: Rail, state: Game) {
   week = state.history[state.history.size - 1]
   young = week.night.births.map(birth => birth.young)
-  expect census(state.rail.hangers()) == census(dusk.hangers() + young)
+  expect census(state.rail.hangers()) == census(as_left.hangers() + young)
 
   for birth in week.night.births {
-    at = dusk.places.find(:bare(birth.left)) else panic("a parent wasn't bare")
-    expect dusk.places[at + 1] == :bare(birth.right)
+    at = as_left.places.find(:bare(birth.left)) else panic("a parent wasn't bare")
+    expect as_left.places[at + 1] == :bare(birth.right)
   }
 
   for place in dusk.places {
@@ -51,16 +72,20 @@ fn check_night(dusk: Rail, state: Game) {
     expect week.stayed_up.has(item) == is_suited
   }
 
+  // Whatever stayed up or fell was hanging at dusk, and on that hanger.
+  expect week.stayed_up.all(item => dusk.holds(item))
+  expect week.night.falls.all(fall => dusk.places.has(:dressed(fall.hanger, fall.garment)))
+
   fallen = week.night.falls.map(fall => fall.garment)
   accounted = week.stayed_up + week.never_hung + week.set_aside + fallen
   expect accounted.sorted_by(item => Int(item)) == game.owned_in(state.history.size)
 }
 
 // Each hanger keeps its position and its ribbon. A young has none, and hangs between its parents.
-fn check_row(dusk: Rail, state: Game) {
+fn check_row(as_left: Rail, state: Game) {
   births = state.history[state.history.size - 1].night.births
   var row = List<Hanger>()
-  for member in dusk.hangers() {
+  for member in as_left.hangers() {
     row.push(member)
     if births.first_where(birth => birth.left == member) is some(birth) {
       row.push(Hanger { ..birth.young, has_ribbon: false })
@@ -212,7 +237,9 @@ test "the rules hold whatever is typed" (seed: Int, typing_seed: Int) {
     line = random_line(edit rng)
     reply = session.respond(edit state, line)
     if line == "close" {
-      check_night(earlier.rail, state)
+      dusk = dusk_after(earlier)
+      check_habit(reply.text, earlier.rail, dusk)
+      check_night(earlier.rail, dusk, state)
       check_row(earlier.rail, state)
       check_names(state)
       check_report(reply.text, state)

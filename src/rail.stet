@@ -109,6 +109,21 @@ pub fn Rail.holds(self, wanted: Garment) -> Bool {
   @places.any(place => place.garment() == wanted)
 }
 
+pub data Hanging { garment: Garment, hanger: Hanger }
+
+// Returns each garment that has come onto its hanger since the rail was `was`, from left to right.
+pub fn Rail.hung_since(self, was: Rail) -> List<Hanging> {
+  claim every holder: Hanger, item: Garment {
+    result.has(Hanging { garment: item, hanger: holder })
+      == (@places.has(:dressed(holder, item)) and not was.places.has(:dressed(holder, item)))
+  }
+
+  @places.filter_map(place => {
+    :dressed(holder, worn) = place else return none
+    if was.places.has(place) { none } else { Hanging { garment: worn, hanger: holder } }
+  })
+}
+
 // This place, with the garment taken off if it was here.
 pub spec fn Place.without(self, item: Garment) -> Place {
   if self is :dressed(holder, worn) and worn == item { :bare(holder) } else { self }

@@ -72,6 +72,16 @@ fn events(week: Week) -> List<Text> {
   told
 }
 
+// Says where habit hung the laundry as the door closed, unless it hung nothing.
+pub fn habit(state: Game) -> Text? {
+  require not state.history.is_empty()
+
+  hung = state.history[state.history.size - 1].hung_by_habit
+  if hung.is_empty() { return none }
+  phrases = hung.map(hanging => "the {hanging.garment.name} on {hanging.hanger.name()}")
+  prose.wrap("Out of habit, you hang {prose.list(phrases)}.")
+}
+
 pub fn weekly(state: Game) -> Text {
   require not state.history.is_empty()
 

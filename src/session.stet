@@ -58,21 +58,9 @@ fn obey(edit state: Game, order: Command) -> Reply {
 }
 
 fn close_door(edit state: Game) -> Reply {
-  // The week would hang the laundry anyway, but the player needs to hear where it went.
-  laundry = state.laundry()
-  state.perform(:hang_laundry)
-  var pages = List<Text>(), hung = List<Text>()
-  for place in state.rail.places {
-    if place is :dressed(holder, worn) and laundry.has(worn) {
-      hung.push("the {worn.name} on {holder.name()}")
-    }
-  }
-
-  if not hung.is_empty() {
-    pages.push(prose.wrap("Out of habit, you hang {prose.list(hung)}."))
-  }
-
   state.end_week()
+  var pages = List<Text>()
+  if report.habit(state) is some(sentence) { pages.push(sentence) }
   pages.push(report.weekly(state))
   pages.push(if state.is_over() { report.ending(state) } else { open_door(state) })
   Reply { text: pages.join("\n\n"), is_last: state.is_over() }
