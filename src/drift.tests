@@ -1,5 +1,5 @@
-import ./session
 import ./sketch { rail_of }
+import ./typing { keep_founders, reply_to }
 
 const founder = Shape { width: 40, stiffness: 10, hook: 10 }
 const oddity = Shape { width: 41, stiffness: 2, hook: 13 }
@@ -46,11 +46,8 @@ test "the chart has a row for the founders, and one for each week's own herd" {
 }
 
 test "a game whose herd has stiffened by exactly a half says so" {
-  var state = Game.new(148126), page = ""
-  for line in ["keep a b c d e f g h i j k l m", "close", "close"] {
-    page = session.respond(edit state, line).text
-  }
-
+  var state = Game.new(148126)
+  page = reply_to(edit state, "{keep_founders};close;close")
   expect state.founders.size == 13 and state.founders.sum(build => build.stiffness) == 100
   herd = state.history[1].herd
   expect herd.size == 26 and herd.sum(build => build.stiffness) == 213

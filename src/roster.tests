@@ -4,7 +4,7 @@ import ./game { Game }
 import ./garment { Garment }
 import ./night { Night }
 import ./playthrough
-import ./session
+import ./typing { founders, reply_after, reply_to }
 import ./view
 
 data Entry { name: Text, notes: List<Text> }
@@ -23,14 +23,14 @@ fn roster_in(page: Str) -> List<Entry> {
 }
 
 // Returns the roster that the last of these lines prints, without the measures.
-fn roster_after(seed: Int, lines: [Str]) -> Text {
-  var state = Game.new(seed), page = ""
-  for line in lines { page = session.respond(edit state, line).text }
-  roster_in(page).map(entry => "{entry.name} [{entry.notes.join(", ")}]").join("\n")
+fn roster_after(seed: Int, typed: Str) -> Text {
+  roster_in(reply_after(seed, typed))
+    .map(entry => "{entry.name} [{entry.notes.join(", ")}]")
+    .join("\n")
 }
 
 test "the roster foresees that habit will part a pair and stretch a knit" {
-  typed = ["keep g j", "move g j before a", "hang", "move h after j", "give c d e", "close"]
+  typed = "keep g j;move g j before a;hang;move h after j;give c d e;close"
   expect roster_after(1, typed) == """
     Gladys [ribbon]
     Norris [gets the shirt]
@@ -50,15 +50,15 @@ fn names_with(roster: [Entry], note: Str) -> Set<Text> {
   Set.of(roster.filter(entry => entry.notes.has(note)).map(entry => entry.name))
 }
 
-fn may_tangle_after(seed: Int, lines: [Str]) -> List<Text> {
-  roster_after(seed, lines)
+fn may_tangle_after(seed: Int, typed: Str) -> List<Text> {
+  roster_after(seed, typed)
     .lines()
     .filter(line => line.contains("may tangle"))
     .map(line => "{line}")
 }
 
 test "the roster warns of a row of three, but not of a pair" {
-  expect may_tangle_after(1, ["hang", "move g after c", "move h after a", "look"]) == [
+  expect may_tangle_after(1, "hang;move g after c;move h after a;look") == [
     "Dennis [may breed, may tangle]",
     "Edith [may breed, may tangle]",
     "Fergus [may breed, may tangle]",
@@ -66,8 +66,7 @@ test "the roster warns of a row of three, but not of a pair" {
 }
 
 test "with room for one young, the roster only warns of the row of four that habit will leave" {
-  founders = "a b c d e f g h i j k l m"
-  expect may_tangle_after(336, ["keep {founders}", "close", "release {founders}", "look"]) == [
+  expect may_tangle_after(336, "keep {founders};close;release {founders};look") == [
     "Rufus [in Rufus's clump of 2, may tangle]",
     "Boris [in Rufus's clump of 2, may tangle]",
     "Queenie [may breed, may tangle]",
@@ -91,7 +90,7 @@ fn last_night(state: Game) -> Night { state.history[state.history.size - 1].nigh
 // Habit hangs just what the roster says that it will, and just the marked garments fall.
 fn check_clothes(roster: [Entry], state: Game) {
   var closed = copy state
-  page = session.respond(edit closed, "close").text.replace("\n", " ")
+  page = reply_to(edit closed, "close").replace("\n", " ")
   hung = roster.filter_map(entry => "the {try entry.note_after("gets the ")} on {entry.name}")
   (opening, _) = page.cut_text("--- Week")
   expect hung.all(hanging => opening.contains(hanging)) and opening.count(" on ") == hung.size
@@ -144,12 +143,12 @@ test "the roster describes the night that closing the door would bring" (
   while not state.is_over() {
     line = playthrough.random_line(edit rng)
     if line == "close" {
-      roster = roster_in(session.respond(edit state, "look").text)
+      roster = roster_in(reply_to(edit state, "look"))
       check_births_and_snags(roster, state)
       check_clothes(roster, state)
       check_crowds(roster)
     }
 
-    _ = session.respond(edit state, line)
+    _ = reply_to(edit state, line)
   }
 }

@@ -1,18 +1,11 @@
 // Sorting the rail, as the player sees it.
 import ./game { Game }
-import ./session
 import ./sketch { rail_of, sketch_of }
-
-// Types these commands, which have semicolons between them, and returns the last reply.
-fn play(edit state: Game, typed: Str) -> Text {
-  var text = ""
-  for line in typed.split(';') { text = session.respond(edit state, line).text }
-  text
-}
+import ./typing { reply_after, reply_to }
 
 fn rail_after(typed: Str) -> Text {
   var state = Game.new(1)
-  _ = play(edit state, typed)
+  _ = reply_to(edit state, typed)
   sketch_of(state.rail)
 }
 
@@ -32,8 +25,7 @@ test "a sort needs no pull, and the rail isn't kept sorted" {
 }
 
 test "garments and ribbons go along, and what's set aside stays so" {
-  var state = Game.new(2)
-  expect play(edit state, "keep a b;hang;unhang shirt;sort hook") == """
+  expect reply_after(2, "keep a b;hang;unhang shirt;sort hook") == """
     Week 1 of 16 | 13 of 26 hangers | 3 pulls left | score 0
 
      G  I  K  F  M  A  H  C  D  L  E  J  B
@@ -63,7 +55,7 @@ test "garments and ribbons go along, and what's set aside stays so" {
 
 test "the new neighbors are the ones that breed" {
   var state = Game.new(1)
-  expect play(edit state, "keep g m;sort stiffness;close").contains("""
+  expect reply_to(edit state, "keep g m;sort stiffness;close").contains("""
     --- Week 1, in the dark ---
     * Clara and Edith had Olive: width 41, stiffness 7, hook 5.
     * Edith and Dennis had Norris: width 43, stiffness 5, hook 1.
@@ -75,27 +67,25 @@ test "the new neighbors are the ones that breed" {
 test "the answer is what look prints, even if nothing moves or the rail is empty" {
   drawing = each("", "A", "CAB", "E:tee DB A C")
   var state = game.game_with(rail_of(drawing), week: 2)
-  reply = play(edit state, "sort {each("width", "stiffness", "hook")}")
-  expect reply == play(edit state, "look") and reply.contains("The school wants")
+  reply = reply_to(edit state, "sort {each("width", "stiffness", "hook")}")
+  expect reply == reply_to(edit state, "look") and reply.contains("The school wants")
   expect sketch_of(state.rail) == drawing
 }
 
 test "any other wording is refused" {
   var state = Game.new(3)
   line = each("sort", "sort name", "sort width hook", "sort by width", "sort stiff hook", "sort w")
-  expect play(edit state, line) == "Put it like this: sort width|stiffness|hook"
+  expect reply_to(edit state, line) == "Put it like this: sort width|stiffness|hook"
   expect state.rail == Game.new(3).rail
 }
 
 test "the help lists sort just after move" {
-  var state = Game.new(1)
-  expect play(edit state, "help").contains("""
+  expect reply_after(1, "help").contains("""
     move H... before|after H   arrange the rail
     sort width|stiffness|hook  arrange the rail, greatest first
     """)
 }
 
 test "the rules say that sorting is free, and what it does with a clump" {
-  var state = Game.new(1)
-  expect play(edit state, "rules").contains(each("sorting are free", `"sort" keeps a clump whole`))
+  expect reply_after(1, "rules").contains(each("sorting are free", `"sort" keeps a clump whole`))
 }

@@ -1,17 +1,8 @@
 // Orders and trades, as the player sees them.
 import ./game { Game }
-import ./session
-
-// Types these commands, which have semicolons between them, and returns the last reply.
-fn reply_after(seed: Int, typed: Str) -> Text {
-  var state = Game.new(seed), text = ""
-  for line in typed.split(';') { text = session.respond(edit state, line).text }
-  text
-}
+import ./typing { keep_founders, replies_to, reply_after }
 
 fn in_week(week: Int) -> Text { "close;".repeat(week - 1) }
-
-const keep_all = "keep a b c d e f g h i j k l m"
 
 test "orders lists what each customer wants and pays" {
   expect reply_after(1, "orders") == """
@@ -76,7 +67,7 @@ test "those that would do are named in rail order, even if they're dressed or ta
 }
 
 test "a tangled hanger that would do is followed by the size of its clump" {
-  typed = "{keep_all};close;close;close"
+  typed = "{keep_founders};close;close;close"
   expect reply_after(3, typed).ends_with("""
     The school wants width 37-39, stiffness 8 and hook 8 by week 5. Kitty (clump
     of 2), Sybil (clump of 2), Norris and Mabel would do. See "orders".
@@ -86,7 +77,7 @@ test "a tangled hanger that would do is followed by the size of its clump" {
 }
 
 test "a clump's note outlasts a sort, and goes when it's untangled" {
-  typed = "{keep_all};close;close;close;sort stiffness"
+  typed = "{keep_founders};close;close;close;sort stiffness"
   expect reply_after(3, typed).ends_with(
     "Kitty (clump\nof 2), Sybil (clump of 2), Norris and Mabel would do. See \"orders\"."
   )
@@ -146,7 +137,7 @@ test "a full rail can trade, and the newcomer gets the initial that was freed" {
 }
 
 test "a customer doesn't send back the name that it took, and later names go on from there" {
-  typed = "{keep_all};close;close;give z;close;give z;close;trade olive with school"
+  typed = "{keep_founders};close;close;give z;close;give z;close;trade olive with school"
   expect reply_after(21, typed).starts_with("The school takes Olive, and sends Otto: width 42,")
   expect reply_after(21, "{typed};keep olive") == `No hanger answers to "olive".`
   expect reply_after(21, "{typed};keep o;give z;close").contains("* Otto and Mabel had Zelda:")
@@ -154,13 +145,13 @@ test "a customer doesn't send back the name that it took, and later names go on 
 
 test "a customer doesn't send back any name from the clump that it took" {
   // The next free name is Kitty, and a week later it's Sybil.
-  typed = "{keep_all};close;give d u;close;give t;close;{each("", "give q;close;")}"
+  typed = "{keep_founders};close;give d u;close;give t;close;{each("", "give q;close;")}"
   expect reply_after(1017, "{typed}trade sybil with school")
     .starts_with("The school takes Kitty and Sybil, and sends Keith: width 42,")
 }
 
 test "a newborn may get the name of a hanger that left that week" {
-  expect reply_after(21, "{keep_all};close;close;give z;close;give z;close;give olive;close")
+  expect reply_after(21, "{keep_founders};close;close;give z;close;give z;close;give olive;close")
     .contains("* Lionel and Mabel had Olive:")
 }
 
@@ -219,7 +210,7 @@ test "a whole game, in which one order is missed and three are filled" {
     + "trade s with theater;keep s x;close;close;close;trade x with museum;keep x s;close;"
     + "release s x;close;close;close;close;close"
   var state = Game.new(76)
-  told = typed.split(';').map(line => session.respond(edit state, line).text).join("\n")
+  told = replies_to(edit state, typed).join("\n")
   expect told.lines().filter(line => line.starts_with("* The ") and line.size < 30) == [
     "* The school gave up waiting.",
     "* The hotel paid 6 points.",

@@ -2,6 +2,8 @@
 set -eu
 # Plays the built program, $PROGRAM. It runs in an empty folder.
 
+keep_founders='keep a b c d e f g h i j k l m'
+
 expect_text() {
   grep -qF -- "$1" out || { echo "expected '$1', but got: $(tail out)"; exit 1; }
 }
@@ -34,7 +36,7 @@ expect_text '* The school paid 4 points.'
 
 # Sorting a full, tangled rail over and over costs no pull.
 {
-  echo 'keep a b c d e f g h i j k l m'
+  echo "$keep_founders"
   yes close | head -n 3
   yes "$(printf 'sort width\nsort hook')" | head -n 10000
 } | "$PROGRAM" --seed 3 > out
@@ -43,7 +45,7 @@ expect_text '* The school paid 4 points.'
 
 # An order marks a clump every time it's read, and a full rail has a new name for the trade.
 {
-  printf '%s\n' 'keep a b c d e f g h i j k l m' close 'give d u' close 'give t' close
+  printf '%s\n' "$keep_founders" close 'give d u' close 'give t' close
   yes look | head -n 10000
   echo 'trade sybil with school'
 } | "$PROGRAM" --seed 1017 > out
