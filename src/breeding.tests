@@ -1,17 +1,12 @@
-import ./sketch { rail_of, sketch_of }
+import ./sketch { rail_of, sketch_with_young, sketches_seen }
 
 // Returns each way that the rail can look after breeding, with a * for each young hanger.
 fn outcomes(drawing: Str) -> List<Text> {
-  var seen = Set<Text>()
-  for seed in 0..100 {
+  sketches_seen(100, seed => {
     var wardrobe = rail_of(drawing), register = Register {}, rng = random.new(seed)
     births = breed(edit wardrobe, edit register, edit rng)
-    var outcome = sketch_of(wardrobe)
-    for birth in births { outcome = outcome.replace(birth.young.initial(), "*") }
-    seen.add(outcome)
-  }
-
-  seen.keys().sorted()
+    sketch_with_young(wardrobe, births)
+  })
 }
 
 test "bare neighbors may have one young each, which hangs between them" {

@@ -1,4 +1,4 @@
-import ./sketch { initials_of, rail_of, sketch_of, sturdy }
+import ./sketch { initials_of, rail_of, sketch_of, sketch_with_young, sketches_seen, sturdy }
 
 pub fn replace_rail(edit game: Game, drawn: Rail) { game.rail = drawn }
 
@@ -162,21 +162,13 @@ test "any number of the garments may be worn in one week" {
 
 // Returns each way that these kept hangers can hang after a week, with a * for each young one.
 fn week_outcomes(drawing: Str) -> List<Text> {
-  var seen = Set<Text>()
-  for seed in 0..2000 {
+  sketches_seen(2000, seed => {
     var game = Game.new(seed)
     replace_rail(edit game, rail_of(drawing))
     game.perform(:keep(game.rail.hangers().map(member => "{member.name()}")))
     game.end_week()
-    var outcome = sketch_of(game.rail)
-    for birth in game.history[0].night.births {
-      outcome = outcome.replace(birth.young.initial(), "*")
-    }
-
-    seen.add(outcome)
-  }
-
-  seen.keys().sorted()
+    sketch_with_young(game.rail, game.history[0].night.births)
+  })
 }
 
 test "a crowd may tangle in a week when nothing is born" {

@@ -1,5 +1,6 @@
 // Helpers that write a rail as text. In "A B:shirt CDE", Agnes is bare, Boris holds the shirt,
 // and the other three are one clump.
+import ./breeding { Birth }
 import ./garment { Garment }
 import ./hanger { Hanger }
 import ./rail { Place, Rail }
@@ -33,4 +34,18 @@ pub fn sketch_of(drawn: Rail) -> Text {
   })
 
   words.join(" ")
+}
+
+// Has a * in place of each young hanger's initial.
+pub fn sketch_with_young(drawn: Rail, births: [Birth]) -> Text {
+  var drawing = sketch_of(drawn)
+  for birth in births { drawing = drawing.replace(birth.young.initial(), "*") }
+  drawing
+}
+
+// Tries this many seeds, and returns each sketch that comes of any, in order.
+pub fn sketches_seen<E>(seeds: Int, sketch_for: fn(Int) -> Text fails E) -> List<Text> {
+  var seen = Set<Text>()
+  for seed in 0..seeds { seen.add(sketch_for(seed)) }
+  seen.keys().sorted()
 }

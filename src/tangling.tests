@@ -1,16 +1,13 @@
 import ./shape { Grade, Shape }
-import ./sketch { initials_of, rail_of, sketch_of, sturdy }
+import ./sketch { initials_of, rail_of, sketch_of, sketches_seen, sturdy }
 
 // Returns each way that the rail can look after tangling, with the clumps that are reported.
 fn outcomes(drawing: Str) -> List<Text> {
-  var seen = Set<Text>()
-  for seed in 0..100 {
+  sketches_seen(100, seed => {
     var wardrobe = rail_of(drawing), rng = random.new(seed)
     reported = tangle(edit wardrobe, edit rng).map(clump => initials_of(clump)).join(" ")
-    seen.add("{sketch_of(wardrobe)} ({reported})")
-  }
-
-  seen.keys().sorted()
+    "{sketch_of(wardrobe)} ({reported})"
+  })
 }
 
 test "up to four empty hangers in a row never tangle" {
