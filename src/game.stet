@@ -181,6 +181,14 @@ spec fn Game.latest(self) -> Week {
   @history[@history.size - 1]
 }
 
+// The week that ended most recently.
+pub fn Game.latest_week(self) -> read Week {
+  require not @history.is_empty()
+  claim result == @latest()
+
+  @history[@history.size - 1]
+}
+
 // Hangs what's left of the laundry, closes the door for a week, and records what came of it.
 pub fn Game.end_week(edit self) {
   require not @is_over()

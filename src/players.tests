@@ -73,7 +73,7 @@ fn play_hundred_games(do_chores: fn(edit Game) fails Refusal) -> Record {
       state.end_week()
     }
 
-    last = state.history[game.last_week - 1]
+    last = state.latest_week()
     if last.stayed_up.has(:gown) { record.gowns_hung += 1 }
     if mean_strength(last.herd) < mean_strength(state.founders) { record.herds_worse += 1 }
     record.total_score += state.score()

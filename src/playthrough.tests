@@ -55,7 +55,7 @@ fn check_habit(page: Str, as_left: Rail, dusk: Rail) {
 
 // `as_left` is the rail as the player left it, and `dusk` is that rail after habit.
 fn check_night(as_left: Rail, dusk: Rail, state: Game) {
-  week = state.history[state.history.size - 1]
+  week = state.latest_week()
   young = week.night.births.map(birth => birth.young)
   expect census(state.rail.hangers()) == census(as_left.hangers() + young)
 
@@ -83,7 +83,7 @@ fn check_night(as_left: Rail, dusk: Rail, state: Game) {
 
 // Each hanger keeps its position and its ribbon. A young has none, and hangs between its parents.
 fn check_row(as_left: Rail, state: Game) {
-  births = state.history[state.history.size - 1].night.births
+  births = state.latest_week().night.births
   var row = List<Hanger>()
   for member in as_left.hangers() {
     row.push(member)
@@ -104,7 +104,7 @@ fn check_names(state: Game) {
 
 // The page tells of each birth, clump and fall, and of no others.
 fn check_report(page: Str, state: Game) {
-  week = state.history[state.history.size - 1]
+  week = state.latest_week()
   unwrapped = page.replace("\n  ", " ")
   bullets = unwrapped.lines().filter(line => line.starts_with("* "))
   births = bullets.filter(line => line.contains(" had "))
@@ -214,7 +214,7 @@ fn check_payments(page: Str, deals: [Deal], earlier: Game, state: Game) {
   expect bullets.last_items(news.size) == news
   expect page.count(" paid ") + page.count(" gave up ") == news.size
 
-  week = state.history[state.history.size - 1]
+  week = state.latest_week()
   expect state.score() - earlier.score() == Week { ..week, paid: [] }.points() + due
   if state.is_over() { expect page.contains("You filled {deals.size} of 4 orders.") }
 }
@@ -245,7 +245,7 @@ test "the rules hold whatever is typed" (seed: Int, typing_seed: Int) {
       check_report(reply.text, state)
       check_payments(reply.text, deals, earlier, state)
       check_advice(reply.text, state)
-      expect Set.of(state.history[state.history.size - 1].set_aside) == Set.of(earlier.set_aside)
+      expect Set.of(state.latest_week().set_aside) == Set.of(earlier.set_aside)
     } else if line.starts_with("trade") and reply.text.contains(" takes ") {
       deals.push(check_trade(line, earlier, state))
     } else if line.starts_with("sort") {

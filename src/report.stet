@@ -76,7 +76,7 @@ fn events(week: Week) -> List<Text> {
 pub fn habit(state: Game) -> Text? {
   require not state.history.is_empty()
 
-  hung = state.history[state.history.size - 1].hung_by_habit
+  hung = state.latest_week().hung_by_habit
   if hung.is_empty() { return none }
   phrases = hung.map(hanging => "the {hanging.garment.name} on {hanging.hanger.name()}")
   prose.wrap("Out of habit, you hang {prose.list(phrases)}.")
@@ -86,7 +86,7 @@ pub fn weekly(state: Game) -> Text {
   require not state.history.is_empty()
 
   number = state.history.size
-  week = state.history[number - 1]
+  week = state.latest_week()
   tally = "{week.stayed_up.size} of {game.owned_in(number).size} garments stayed up"
   """
     --- Week {number}, in the dark ---

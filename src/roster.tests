@@ -85,8 +85,6 @@ fn Entry.garment(self) -> Text? {
   @note_after("gets the ") else @notes.first_where(note => Garment.from_name(note) is not none)
 }
 
-fn last_night(state: Game) -> Night { state.history[state.history.size - 1].night }
-
 // Habit hangs just what the roster says that it will, and just the marked garments fall.
 fn check_clothes(roster: [Entry], state: Game) {
   var closed = copy state
@@ -98,7 +96,7 @@ fn check_clothes(roster: [Entry], state: Game) {
   marked = roster.filter_map(
     entry => "{entry.name} {entry.garment() else "nothing"} {try entry.note_after("WILL FALL: ")}"
   )
-  expect marked == last_night(closed).falls
+  expect marked == closed.latest_week().night.falls
     .map(fall => "{fall.hanger.name()} {fall.garment.name} {view.describe(fall.flaw)}")
 }
 
@@ -106,7 +104,7 @@ fn night_with_luck(state: Game, luck: Int) -> Night {
   var closed = copy state
   game.change_luck(edit closed, luck)
   closed.end_week()
-  last_night(closed)
+  closed.latest_week().night
 }
 
 // Those that "may breed" are just those that do, with one luck or another. None snags unwarned.
