@@ -38,6 +38,19 @@ test "a line that isn't text is refused, and the game goes on" with scenarios {
   })
 }
 
+test "only a plain quit ends the game, and no line is answered after it" with scenarios {
+  with_tool(() => {
+    played = run_command("--seed 1", input: "quit now\nquit\nlook\n")
+    expect played.exit_code == 0
+    expect played.stdout.ends_with(
+      "Put it like this: quit\n\nYou walk away. Behind you, something jingles.\n\n"
+    )
+  })
+}
+
 test "a seed has to be a number" with scenarios {
-  with_tool(() => { expect run_command("--seed oak").exit_code == 2 })
+  with_tool(() => {
+    refused = run_command("--seed oak")
+    expect refused.exit_code == 2 and refused.stdout == "" and refused.stderr.contains("integer")
+  })
 }
