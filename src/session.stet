@@ -2,11 +2,12 @@
 import ./command { Command, Mistake }
 import ./drift
 import ./game { Chore, Game, Refusal }
+import ./garment { Garment }
 import ./hanger { Hanger }
 import ./manual
-import ./night
+import ./orders { Customer }
 import ./prose
-import ./rail { Place }
+import ./rail { Rail }
 import ./report
 import ./view
 
@@ -42,9 +43,9 @@ fn obey(edit state: Game, order: Command) -> Reply {
 
   match order {
     :chore(chore) => {
-      earlier = copy state
+      was = copy state.rail
       state.perform(chore)
-      Reply { text: confirm(chore, earlier, state) }
+      Reply { text: confirm(chore, was, state) }
     }
     :close => close_door(edit state)
     :look => Reply { text: open_door(state) }
@@ -66,49 +67,64 @@ fn close_door(edit state: Game) -> Reply {
   Reply { text: pages.join("\n\n"), is_last: state.is_over() }
 }
 
-// Says what a chore did, by comparing the game before and after it.
-fn confirm(chore: Chore, earlier: Game, state: Game) -> Text {
-  var lines = List<Text>()
-  pulls = "You have {state.pulls_left.with_noun("pull")} left."
-  match chore {
-    :hang_laundry | :hang(_, _) => {
-      changed = state.rail.places.filter(place => not earlier.rail.places.has(place))
-      lines = changed.filter_map(place => tell_hanging(place))
-    }
-    :sort(_) => return open_door(state)
-    :give(_) => {
-      gone = report.name_list(only_in(earlier, state))
-      lines.push(prose.wrap("You take {gone} to the charity shop. {pulls}"))
-    }
-    :trade(_, customer) => {
-      gone = report.name_list(only_in(earlier, state))
-      [newcomer] = only_in(state, earlier) else panic("a trade brings one hanger")
-      sent = "{newcomer.name()}: {report.tell_shape(newcomer.shape)}"
-      lines.push(prose.wrap("The {customer.name} takes {gone}, and sends {sent}. {pulls}"))
-    }
-    :untangle(_) => lines.push("After some language, the clump comes apart. {pulls}")
-    :unhang(_) | :keep(_) | :release(_) | :move(_, _, _) => {}
+// Says what a chore did. `was` is the rail from before it, and each arm is the whole reply.
+fn confirm(chore: Chore, was: Rail, state: Game) -> Text {
+  now = state.rail
+  parts: List<Text> = match chore {
+    :hang_laundry =>
+      tell_hangings(was, now) + [view.picture(now), view.basket(state)] + warn_of_leftovers(state)
+    :hang(_, _) => tell_hangings(was, now) + [view.picture(now)] + basket_if_changed(was, state)
+    :unhang(_) => [view.picture(now), view.basket(state)]
+    :keep(_) => [view.picture(now)] + basket_if_changed(was, state)
+    :release(_) | :move(_, _, _) => [view.picture(now)]
+    :sort(_) => [open_door(state)]
+    :give(_) => [tell_gift(was, state), view.picture(now)] + basket_if_changed(was, state)
+    :untangle(_) => [
+      "After some language, the clump comes apart. {tell_pulls(state)}",
+      view.picture(now),
+    ]
+    :trade(_, customer) =>
+      [tell_trade(customer, was, state), view.picture(now)] + basket_if_changed(was, state)
   }
 
-  lines.push(view.picture(state.rail))
-  if chore is :hang_laundry | :unhang(_) or state.basket() != earlier.basket() {
-    lines.push(view.basket(state))
-  }
-
-  if chore is :hang_laundry and not state.laundry().is_empty() { lines.push("No hanger is free.") }
-  lines.join("\n")
+  parts.join("\n")
 }
 
-// Returns the hangers that are on the rail in `one`, and not in `other`.
-fn only_in(one: Game, other: Game) -> List<Hanger> {
-  one.rail.hangers().filter(member => not other.rail.hangers().has(member))
+fn tell_hangings(was: Rail, now: Rail) -> List<Text> {
+  now.hung_since(was).map(hanging => {
+    hung = "The {hanging.garment.name} goes on {hanging.hanger.name()}"
+    flaw = hanging.garment.flaw_in(hanging.hanger.shape) else return "{hung}."
+    "{hung}, who is {view.describe(flaw)}. It will fall."
+  })
 }
 
-fn tell_hanging(place: Place) -> Text? {
-  :dressed(holder, worn) = place else return none
-  hung = "The {worn.name} goes on {holder.name()}"
-  fall = night.fall_from(place) else return "{hung}."
-  "{hung}, who is {view.describe(fall.flaw)}. It will fall."
+fn warn_of_leftovers(state: Game) -> List<Text> {
+  if state.laundry().is_empty() { [] } else { ["No hanger is free."] }
+}
+
+// The basket has changed just if a garment has come onto the rail or left it.
+fn basket_if_changed(was: Rail, state: Game) -> List<Text> {
+  has_changed = Garment.all.any(item => was.holds(item) != state.rail.holds(item))
+  if has_changed { [view.basket(state)] } else { [] }
+}
+
+fn tell_gift(was: Rail, state: Game) -> Text {
+  gone = report.name_list(only_in(was, state.rail))
+  prose.wrap("You take {gone} to the charity shop. {tell_pulls(state)}")
+}
+
+fn tell_trade(customer: Customer, was: Rail, state: Game) -> Text {
+  gone = report.name_list(only_in(was, state.rail))
+  [newcomer] = only_in(state.rail, was) else panic("a trade brings one hanger")
+  sent = "{newcomer.name()}: {report.tell_shape(newcomer.shape)}"
+  prose.wrap("The {customer.name} takes {gone}, and sends {sent}. {tell_pulls(state)}")
+}
+
+fn tell_pulls(state: Game) -> Text { "You have {state.pulls_left.with_noun("pull")} left." }
+
+// Returns the hangers that are on `one`, and not on `other`.
+fn only_in(one: Rail, other: Rail) -> List<Hanger> {
+  one.hangers().filter(member => not other.hangers().has(member))
 }
 
 fn explain_mistake(mistake: Mistake) -> Text {
