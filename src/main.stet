@@ -6,6 +6,7 @@ import io
 import ./game { Game }
 import ./manual
 import ./session
+import ./view
 
 // Manage a herd of coat hangers that breed in the dark.
 data Options {
@@ -16,7 +17,7 @@ Options is cli.Cli
 
 fn play(seed: Int) {
   var state = Game.new(seed), input = io.stdin()
-  Console.print("{manual.introduction(seed)}\n\n{session.open_door(state)}\n")
+  Console.print("{manual.introduction(seed)}\n\n{view.look(state)}\n")
   while input.read_line() is some(line) {
     reply = session.respond(edit state, line.utf8_lossy())
     Console.print("{reply.text}\n")

@@ -4,8 +4,8 @@ import ./command { Verb }
 import ./game
 import ./garment { Garment }
 import ./rail
-import ./report
 import ./tangling
+import ./wording
 
 pub fn introduction(seed: Int) -> Text {
   """
@@ -13,7 +13,7 @@ pub fn introduction(seed: Int) -> Text {
 
     You always suspected that empty hangers breed. In this wardrobe, they do.
     Your sister's wedding gown will spend week {game.last_week} here, and it needs a hanger of
-    {report.tell_needs(Garment.gown.needs())}. You own nothing like that. Yet.
+    {wording.tell_needs(Garment.gown.needs())}. You own nothing like that. Yet.
 
     Each week, hang the laundry, arrange the rail, give a few hangers away and
     close the door. But if the best hangers are all in use, guess which ones breed.

@@ -1,6 +1,9 @@
+import ./garment { Garment }
+import ./hanger { Hanger }
 import ./night { Night }
 import ./shape { Shape }
 import ./sketch { rail_of }
+import ./wedding
 
 fn named(number: Size) -> Hanger {
   Hanger { number, shape: Shape { width: 42, stiffness: 10, hook: 9 } }
@@ -63,19 +66,12 @@ test "each fall names the measure that was to blame" {
   expect told(:raincoat).ends_with("dropped the raincoat (hook 9, needs 12).")
 }
 
-test "the forecast announces what's new and what's next" {
-  expect forecast(1)
-    == "In week 4 comes the blazer, which needs width 42-47, stiffness 11 and hook 10."
-  expect forecast(4).starts_with("The blazer has arrived. In week 7 comes the raincoat")
-  expect forecast(16).starts_with("The gown has arrived. The wedding is in a week.")
-}
-
 test "a neglected wardrobe ends with the gown in a heap" {
   var state = Game.new(1)
   while not state.is_over() { state.end_week() }
   expect weekly(state).starts_with("--- Week 16, in the dark ---\n* ")
   expect weekly(state).contains(" of 12 garments stayed up")
-  expect ending(state).contains("in a heap")
+  expect wedding.ending(state).contains("in a heap")
 }
 
 // Seed 1's founders average width 40.8, stiffness 7.3 and hook 6.8.
@@ -94,52 +90,4 @@ test "the weekly page gives this week's score, and the drift since the founders"
     The herd of 4 averages width 44.0, stiffness 12.0 and hook 6.0. Since you
     began, it has grown wider, much stiffer and a little more open in the hook.
     """
-}
-
-// Returns the ending of a game in which the same clothes hang every week, and the gown joins them.
-fn ending_with_gown_on(build: Shape) -> Text {
-  var state = Game.new(1)
-  while not state.is_over() {
-    gown = if state.week() == 16 { "E:gown" } else { "" }
-    game.replace_rail(edit state, rail_of("A:tee B:shirt C:sweater D:blouse {gown}", build))
-    state.end_week()
-  }
-
-  ending(state)
-}
-
-test "the ending says whether the gown stayed up, and adds up all the weeks" {
-  expect ending_with_gown_on(Shape { width: 42, stiffness: 15, hook: 15 }) == """
-    --- The wedding ---
-    The gown hangs without a crease. Nobody at the wedding will know what it took.
-    Your wardrobe saw 0 births, 32 falls and 16 stretchings.
-    You filled 0 of 4 orders.
-    Final score: 47. Your title: Keeper of the Floordrobe.
-    """
-  expect ending_with_gown_on(Shape { width: 42, stiffness: 15, hook: 14 }) == """
-    --- The wedding ---
-    The gown spent the week in a heap. You tell the guests that it's crushed silk.
-    Your wardrobe saw 0 births, 33 falls and 16 stretchings.
-    You filled 0 of 4 orders.
-    Final score: 16. Your title: Keeper of the Floordrobe.
-    """
-}
-
-test "the ending counts every birth, and gives the title for the whole game's score" {
-  var state = Game.new(each(0..5))
-  while not state.is_over() { state.end_week() }
-  expect ending(state).contains("saw {state.rail.hangers().size - state.founders.size} births")
-  expect ending(state).ends_with("Your title: {title(state.score())}.")
-}
-
-test title {
-  -48 => "Keeper of the Floordrobe"
-  94  => "Keeper of the Floordrobe"
-  95  => "Tenant of the Herd"
-  119 => "Tenant of the Herd"
-  120 => "Competent Adult"
-  149 => "Competent Adult"
-  150 => "Hanger Whisperer"
-  184 => "Hanger Whisperer"
-  185 => "Grand Breeder of the Rail"
 }

@@ -5,7 +5,7 @@ import ./garment { Garment }
 import ./night { Night }
 import ./playthrough
 import ./typing { founders, reply_after, reply_to }
-import ./view
+import ./wording
 
 data Entry { name: Text, notes: List<Text> }
 
@@ -97,7 +97,7 @@ fn check_clothes(roster: [Entry], state: Game) {
     entry => "{entry.name} {entry.garment() else "nothing"} {try entry.note_after("WILL FALL: ")}"
   )
   expect marked == closed.latest_week().night.falls
-    .map(fall => "{fall.hanger.name()} {fall.garment.name} {view.describe(fall.flaw)}")
+    .map(fall => "{fall.hanger.name()} {fall.garment.name} {wording.tell_flaw(fall.flaw)}")
 }
 
 fn night_with_luck(state: Game, luck: Int) -> Night {

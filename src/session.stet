@@ -5,19 +5,16 @@ import ./game { Chore, Game, Refusal }
 import ./garment { Garment }
 import ./hanger { Hanger }
 import ./manual
+import ./order_book
 import ./orders { Customer }
 import ./prose
 import ./rail { Rail }
 import ./report
 import ./view
+import ./wedding
+import ./wording { name_list, tell_flaw, tell_shape }
 
 pub data Reply { text: Text, is_last: Bool = false }
-
-pub fn open_door(state: Game) -> Text {
-  var parts: List<Text> = [view.look(state), report.forecast(state.week())]
-  parts.append(report.open_orders(state))
-  parts.join("\n")
-}
 
 pub fn respond(edit state: Game, line: Str) -> Reply {
   require not state.is_over()
@@ -48,9 +45,9 @@ fn obey(edit state: Game, order: Command) -> Reply {
       Reply { text: confirm(chore, was, state) }
     }
     :close => close_door(edit state)
-    :look => Reply { text: open_door(state) }
+    :look => Reply { text: view.look(state) }
     :clothes => Reply { text: view.clothes(state) }
-    :orders => Reply { text: report.all_orders(state) }
+    :orders => Reply { text: order_book.all_orders(state) }
     :drift => Reply { text: drift.chart(state) }
     :rules => Reply { text: manual.rules() }
     :help => Reply { text: manual.help() }
@@ -63,7 +60,7 @@ fn close_door(edit state: Game) -> Reply {
   var pages = List<Text>()
   if report.habit(state) is some(sentence) { pages.push(sentence) }
   pages.push(report.weekly(state))
-  pages.push(if state.is_over() { report.ending(state) } else { open_door(state) })
+  pages.push(if state.is_over() { wedding.ending(state) } else { view.look(state) })
   Reply { text: pages.join("\n\n"), is_last: state.is_over() }
 }
 
@@ -77,7 +74,7 @@ fn confirm(chore: Chore, was: Rail, state: Game) -> Text {
     :unhang(_) => [view.picture(now), view.basket(state)]
     :keep(_) => [view.picture(now)] + basket_if_changed(was, state)
     :release(_) | :move(_, _, _) => [view.picture(now)]
-    :sort(_) => [open_door(state)]
+    :sort(_) => [view.look(state)]
     :give(_) => [tell_gift(was, state), view.picture(now)] + basket_if_changed(was, state)
     :untangle(_) => [
       "After some language, the clump comes apart. {tell_pulls(state)}",
@@ -94,7 +91,7 @@ fn tell_hangings(was: Rail, now: Rail) -> List<Text> {
   now.hung_since(was).map(hanging => {
     hung = "The {hanging.garment.name} goes on {hanging.hanger.name()}"
     flaw = hanging.garment.flaw_in(hanging.hanger.shape) else return "{hung}."
-    "{hung}, who is {view.describe(flaw)}. It will fall."
+    "{hung}, who is {tell_flaw(flaw)}. It will fall."
   })
 }
 
@@ -109,14 +106,14 @@ fn basket_if_changed(was: Rail, state: Game) -> List<Text> {
 }
 
 fn tell_gift(was: Rail, state: Game) -> Text {
-  gone = report.name_list(only_in(was, state.rail))
+  gone = name_list(only_in(was, state.rail))
   prose.wrap("You take {gone} to the charity shop. {tell_pulls(state)}")
 }
 
 fn tell_trade(customer: Customer, was: Rail, state: Game) -> Text {
-  gone = report.name_list(only_in(was, state.rail))
+  gone = name_list(only_in(was, state.rail))
   [newcomer] = only_in(state.rail, was) else panic("a trade brings one hanger")
-  sent = "{newcomer.name()}: {report.tell_shape(newcomer.shape)}"
+  sent = "{newcomer.name()}: {tell_shape(newcomer.shape)}"
   prose.wrap("The {customer.name} takes {gone}, and sends {sent}. {tell_pulls(state)}")
 }
 
@@ -147,7 +144,7 @@ fn explain_refusal(refusal: Refusal) -> Text {
     :beside_itself => "A hanger can't move next to itself, or its own clump."
     :no_open_order(customer) => "The {customer.name} has no order open."
     :unfit(offered, flaw, customer) =>
-      "{offered.name()} is {view.describe(flaw)} for the {customer.name}."
+      "{offered.name()} is {tell_flaw(flaw)} for the {customer.name}."
     :too_few_pulls(0) => "You have no pulls left this week."
     :too_few_pulls(left) => "You have only {left.with_noun("pull")} left this week."
   }

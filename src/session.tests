@@ -31,9 +31,8 @@ test "a command that only looks prints its own page, and changes nothing" {
   var state = Game.new(1)
   state.end_week()
   earlier = copy state
-  news = "{report.forecast(2)}\n{report.open_orders(earlier)[0]}"
-  expect respond(edit state, "look") == Reply { text: "{view.look(earlier)}\n{news}" }
-  expect respond(edit state, "orders") == Reply { text: report.all_orders(earlier) }
+  expect respond(edit state, "look") == Reply { text: view.look(earlier) }
+  expect respond(edit state, "orders") == Reply { text: order_book.all_orders(earlier) }
   expect respond(edit state, "clothes") == Reply { text: view.clothes(earlier) }
   expect respond(edit state, "drift") == Reply { text: drift.chart(earlier) }
   expect respond(edit state, "rules") == Reply { text: manual.rules() }

@@ -1,17 +1,12 @@
-// What the player sees while the door is open.
+// What the player sees of the wardrobe while the door is open: the pages of `look` and `clothes`.
 import unicode
 import ./game { Game }
-import ./garment { Flaw, Garment }
+import ./garment { Garment }
+import ./order_book
 import ./outlook { Outlook }
 import ./prose
 import ./rail { Place, Rail }
-
-pub table describe(flaw: Flaw) -> Str {
-  :too_wide      => "too wide"
-  :too_narrow    => "too narrow"
-  :too_limp      => "too limp"
-  :hook_too_open => "too open in the hook"
-}
+import ./wording { tell_flaw, tell_needs }
 
 // Each hanger is three columns wide, so a full rail fits an ordinary terminal.
 fn shoulders(place: Place) -> Text {
@@ -46,7 +41,7 @@ fn notes_on(tonight: Outlook) -> List<Text> {
     :bare(_) => if tonight.gets is some(item) { notes.push("gets the {item.name}") }
   }
 
-  if tonight.fall is some(fall) { notes.push("WILL FALL: {describe(fall.flaw)}") }
+  if tonight.fall is some(fall) { notes.push("WILL FALL: {tell_flaw(fall.flaw)}") }
   if tonight.may_breed { notes.push("may breed") }
   if tonight.is_crowded { notes.push("crowded") }
   if tonight.may_become_crowded { notes.push("may tangle") }
@@ -82,6 +77,28 @@ pub fn basket(state: Game) -> Text {
   prose.wrap("In the basket: {prose.list(labels)}.")
 }
 
+// Announces any garment that's new this week, and the next one, so there's time to breed for it.
+fn forecast(week: Int) -> Text {
+  var news = List<Text>()
+  for item in Garment.all {
+    if week > 1 and item.arrives == week { news.push("The {item.name} has arrived.") }
+  }
+
+  if Garment.all.filter(item => item.arrives > week).min_by(item => item.arrives) is some(next) {
+    news.push(
+      "In week {next.arrives} comes the {next.name}, which needs {tell_needs(next.needs())}."
+    )
+  } else {
+    news.push(
+      "The wedding is in a week. Hang the gown yourself, since habit won't turn "
+        + `another garment off its hanger. Type "clothes" to see who suits it.`
+    )
+  }
+
+  prose.wrap(news.join(" "))
+}
+
+// All that `look` prints. It also opens each week, and answers a sort.
 pub fn look(state: Game) -> Text {
   status = [
     "Week {state.week()} of {game.last_week}",
@@ -89,6 +106,7 @@ pub fn look(state: Game) -> Text {
     "{state.pulls_left.with_noun("pull")} left",
     "score {state.score()}",
   ]
+  news = [forecast(state.week())] + order_book.open_orders(state)
   """
     {status.join(" | ")}
 
@@ -96,6 +114,7 @@ pub fn look(state: Game) -> Text {
 
     {roster(state.tonight())}
     {basket(state)}
+    {news.join("\n")}
     """
 }
 

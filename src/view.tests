@@ -44,7 +44,15 @@ test "a garment is in the basket, on a hanger or still to come" {
   expect whereabouts(state, :kilt) == "basket"
   expect clothes(state).ends_with("gown             41-44    15+   15+  week 16   none yet")
   expect look(state).starts_with("Week 1 of 16 | 13 of 26 hangers | 3 pulls left | score 0\n")
-  expect look(state).ends_with("In the basket: blouse, shirt, flannel, cardigan, sweater and kilt.")
+  expect look(state)
+    .ends_with("In the basket: blouse, shirt, flannel, cardigan, sweater and kilt.\n{forecast(1)}")
+}
+
+test "the forecast and the open orders follow the basket" {
+  var state = Game.new(1)
+  state.end_week()
+  expect look(state)
+    .ends_with("\n{basket(state)}\n{forecast(2)}\n{order_book.open_orders(state)[0]}")
 }
 
 test "the list of clothes names every hanger that suits each one, in alphabetical order" {
@@ -113,4 +121,11 @@ test "a row only counts the young that the rail has room for" {
   expect may_tangle("A B C D:tee EFGHIJKLMNOPQRSTUVWXY") == ""
   expect may_tangle("A B C D E:tee F G H I J:shirt KLMNOPQRSTUVWXY") == "ABCDFGHI"
   expect may_tangle("A B C D E:tee FGHIJKLMNOPQRSTUVWXYZ") == ""
+}
+
+test "the forecast announces what's new and what's next" {
+  expect forecast(1)
+    == "In week 4 comes the blazer, which needs width 42-47, stiffness 11 and hook 10."
+  expect forecast(4).starts_with("The blazer has arrived. In week 7 comes the raincoat")
+  expect forecast(16).starts_with("The gown has arrived. The wedding is in a week.")
 }
