@@ -28,18 +28,8 @@ pub fn Game.perform(edit self, chore: Chore) {
   // A chore that's refused changes nothing.
   claim if fails { identical(self, old self) }
 
-  // Giving a hanger away removes its whole clump, and leaves the rest of the rail as it was.
-  claim if succeeds and chore is :give(names) {
-    @rail.places
-      == (old @rail.places).filter(place => not names.any(name => place.has_hanger(name)))
-  }
-
-  // Each name picks out just one place, so no second hanger or clump comes out with it.
-  claim if succeeds and chore is :give(names) {
-    every name in names {
-      (old @rail.places).count(place => place.has_hanger(name)) == 1
-    }
-  }
+  // A gift takes just the hangers that were named, with their clumps.
+  claim if succeeds and chore is :give(names) { gives_away_just(names, old @rail, @rail) }
 
   // Any hanger on the rail can be given away while there's a pull left, and it costs just the one.
   claim if chore is :give([name]) {
@@ -47,19 +37,14 @@ pub fn Game.perform(edit self, chore: Chore) {
       and (fails or @pulls_left == old @pulls_left - 1)
   }
 
-  // A trade takes just the named hanger or its clump, and leaves the promised one in its place,
-  // under a name that none of them had.
+  // A trade swaps just the hanger that was named, with its clump.
   claim if succeeds and chore is :trade(name, customer) {
-    (old @rail.places).count(place => place.has_hanger(name)) == 1
-      and any at, place in old @rail.places {
-        place.has_hanger(name) and rail.is_exchanged(old @rail, @rail, at, customer.sends)
-      }
+    trades_just(name, customer, old @rail, @rail)
   }
 
-  // A trade goes through just when the order is open, the hanger fits it, and there's a pull for
-  // it.
+  // A trade goes through just when it's allowed, and costs one pull.
   claim if chore is :trade(name, customer) {
-    succeeds == (old @pulls_left > 0 and (old self).can_fill(customer, name))
+    succeeds == (old self).allows_trade(name, customer)
       and (fails or @pulls_left == old @pulls_left - 1)
   }
 
@@ -122,9 +107,29 @@ pub fn sorting_twice_is_sorting_once(take state: Game, measure: Measure) -> Bool
   state.rail == once
 }
 
-// Whether the order is open, and the hanger with this name fits it.
-spec fn Game.can_fill(self, customer: Customer, name: Str) -> Bool {
-  customer.opens <= @history.size + 1 <= customer.closes
+// Each name picks out just one place, so no second hanger or clump comes out with it.
+spec fn picks_one_place(name: Str, wardrobe: Rail) -> Bool {
+  wardrobe.places.count(place => place.has_hanger(name)) == 1
+}
+
+// Giving a hanger away removes its whole clump, and leaves the rest of the rail as it was.
+spec fn gives_away_just(names: [Text], was: Rail, now: Rail) -> Bool {
+  now.places == was.places.filter(place => not names.any(name => place.has_hanger(name)))
+    and every name in names { picks_one_place(name, was) }
+}
+
+// A trade takes just the named hanger or its clump, and leaves the promised one in its place, under
+// a name that none of them had.
+spec fn trades_just(name: Str, customer: Customer, was: Rail, now: Rail) -> Bool {
+  picks_one_place(name, was) and any at, place in was.places {
+    place.has_hanger(name) and rail.is_exchanged(was, now, at, customer.sends)
+  }
+}
+
+// A trade needs a pull, an order that's open, and a hanger of this name that fits it.
+spec fn Game.allows_trade(self, name: Str, customer: Customer) -> Bool {
+  @pulls_left > 0
+    and customer.opens <= @history.size + 1 <= customer.closes
     and times_paid(@history, customer) == 0
     and not @owing.has(customer)
     and any member: Hanger {
@@ -170,17 +175,8 @@ fn Game.spend_pulls(edit self, count: Size) {
 }
 
 fn Game.give(edit self, names: [Text]) {
-  // These two keep the proof of `perform` quick.
-  claim if succeeds {
-    @rail.places
-      == (old @rail.places).filter(place => not names.any(name => place.has_hanger(name)))
-  }
-
-  claim if succeeds {
-    every name in names {
-      (old @rail.places).count(place => place.has_hanger(name)) == 1
-    }
-  }
+  // This keeps the proof of `perform` quick.
+  claim if succeeds { gives_away_just(names, old @rail, @rail) }
 
   prove every name in names { @rail.places.count(place => place.has_hanger(name)) <= 1 } by {
     rail.name_picks_one_place(@rail, name)
@@ -200,13 +196,8 @@ fn Game.untangle(edit self, at: Size) {
 fn Game.trade(edit self, name: Str, customer: Customer) {
   // These keep the proof of `perform` quick.
   claim if fails { identical(self, old self) }
-  claim succeeds == (old @pulls_left > 0 and (old self).can_fill(customer, name))
-  claim if succeeds {
-    (old @rail.places).count(place => place.has_hanger(name)) == 1
-      and any at, place in old @rail.places {
-        place.has_hanger(name) and rail.is_exchanged(old @rail, @rail, at, customer.sends)
-      }
-  }
+  claim succeeds == (old self).allows_trade(name, customer)
+  claim if succeeds { trades_just(name, customer, old @rail, @rail) }
 
   proof rail.name_picks_one_place(@rail, name)
   at = @locate(name)
