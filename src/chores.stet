@@ -16,7 +16,7 @@ pub type Chore =
 pub type Refusal =
   | no_such_hanger(Text)
   | not_owned_yet(Garment)
-  | not_hanging(Garment)
+  | too_early_to_unhang(Garment)
   | tangled
   | not_tangled
   | beside_itself
@@ -159,7 +159,7 @@ fn Game.hang(edit self, item: Garment, at: Size) {
 }
 
 fn Game.unhang(edit self, item: Garment) {
-  if item.arrives > @week() { fail Refusal.not_hanging(item) }
+  if item.arrives > @week() { fail Refusal.too_early_to_unhang(item) }
   @rail.unhang(item)
   @set_aside.push_unique(item)
 }

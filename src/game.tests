@@ -80,7 +80,7 @@ test "a chore that can't be done says why" {
   expect after(:give(["a", "b", "c", "f"])) fails :too_few_pulls(3)
   expect after(:hang(:gown, "b")) fails :not_owned_yet(:gown)
   expect after(:hang(:shirt, "c")) fails :tangled
-  expect after(:unhang(:blazer)) fails :not_hanging(:blazer)
+  expect after(:unhang(:blazer)) fails :too_early_to_unhang(:blazer)
   expect after(:untangle("b")) fails :not_tangled
   expect after(:move(["c"], :after, "e")) fails :beside_itself
 }

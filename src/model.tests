@@ -151,7 +151,7 @@ fn Model.perform(edit self, chore: Chore) {
       }
     }
     :unhang(item) => {
-      if item.arrives > @week { fail Refusal.not_hanging(item) }
+      if item.arrives > @week { fail Refusal.too_early_to_unhang(item) }
       @take_down(item)
       @aside.add(item)
     }

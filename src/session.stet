@@ -138,7 +138,7 @@ fn explain_refusal(refusal: Refusal) -> Text {
   match refusal {
     :no_such_hanger(word) => "No hanger answers to \"{word}\"."
     :not_owned_yet(item) => "The {item.name} doesn't arrive until week {item.arrives}."
-    :not_hanging(item) => "The {item.name} isn't on the rail."
+    :too_early_to_unhang(item) => "The {item.name} isn't on the rail."
     :tangled => "That hanger is in a clump. Untangle it first."
     :not_tangled => "That hanger isn't tangled."
     :beside_itself => "A hanger can't move next to itself, or its own clump."
