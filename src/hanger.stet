@@ -70,25 +70,34 @@ pub fn Register.christen(
   claim count_with_letter(herd, result.letter()) == 0
   claim every gone in replaced { gone.name() != result.name() }
 
+  young = @next_free(shape, herd, replaced) else panic("a name is always found")
+  @next = young.number + 1
+  young
+}
+
+// The search gives an optional so that a claim can say that it never comes up empty.
+fn Register.next_free(self, shape: Shape, herd: [Hanger], replaced: [Hanger]) -> Hanger? {
+  proved require herd.size < alphabet_size and has_unique_initials(replaced)
+
+  // A name is always found.
+  claim result is not none
+
   // If a free initial's name is passed over, the next round of the alphabet has another for it.
   for number in @next..@next + 2 * alphabet_size {
     invariant every tried in @next..number { is_taken(herd, tried) or has_name(replaced, tried) }
 
     young = Hanger { number, shape }
-    if replaced.any(gone => gone.name() == young.name()) { continue }
-    if herd.all(other => other.initial() != young.initial()) {
-      @next = number + 1
-      return young
-    }
+    is_free = herd.all(other => other.initial() != young.initial())
+      and replaced.all(gone => gone.name() != young.name())
+    if is_free { return young }
   }
 
-  // No letter had both of its names passed over, so the herd must have taken every one.
+  // No letter had both of its names passed over, so the herd must have taken every one. It's too
+  // small for that.
   prove every number in @next..@next + alphabet_size { is_taken(herd, number) } by {
     one_name_of_two_is_free(replaced, number)
   }
 
-  // This is never reached: a herd that had taken every letter would have at least that many
-  // hangers.
-  prove false by { every_letter_takes_a_hanger(herd, @next) }
-  panic("the rail holds no more hangers than there are letters")
+  proof every_letter_takes_a_hanger(herd, @next)
+  none
 }
