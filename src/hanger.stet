@@ -49,7 +49,8 @@ pub fn Hanger.initial(self) -> Str {
 pub fn Hanger.answers_to(self, word: Str) -> Bool {
   claim if result { word.size > 0 and word[0].lower_ascii() == 'a' + @letter() }
 
-  // The player can always call it by what the game prints.
+  // The player can always call it by what the game prints, which `command.parse` lowercases.
+  claim if word == @name().lower_ascii() or word == @initial().lower_ascii() { result }
   claim if word == @name() or word == @initial() { result }
 
   word.equals_no_case_ascii(@name()) or word.equals_no_case_ascii(@initial())
