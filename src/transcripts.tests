@@ -2,6 +2,17 @@
 import ./game { Game }
 import ./typing { keep_founders, reply_to }
 
+test "the first week goes as README.md shows" {
+  var state = Game.new(1)
+  typed = "keep g j;move g j before a;hang;move h after j;give c d e;close"
+  expect reply_to(edit state, typed).starts_with("""
+    --- Week 1, in the dark ---
+    * Gladys and Jasper had Norris: width 42, stiffness 11, hook 11.
+    * Agnes stretched the cardigan until it grew horns and oozed to the floor
+      (width 47, needs 35-40).
+    """)
+}
+
 test "the clothes and the drift, at the start and in week 4" {
   var state = Game.new(1)
   expect reply_to(edit state, "clothes") == """
