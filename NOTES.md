@@ -24,50 +24,49 @@ None.
 13. A report tells of all the births, clumps and falls that happened, and of no others.
 14. If I trade a hanger straight after reading that it would do, just as many hangers leave as its
     note said, or just that one if it had no note.
-15. An order pays its points just once, and only if I traded a hanger that fits it while it was open.
+15. An order pays just once, and only if I traded a hanger that fits it while it was open.
 16. If I always use the best hangers for clothes, the herd tends to get worse. If I let the best
     ones breed, it tends to get better.
 
 ## Other rules
-- A game lasts 16 weeks.
-- A hanger suits a garment if its width is in the garment's range, and its stiffness and hook are at
-  least what the garment needs. Widths run from 30 to 50, and the other two from 1 to 20.
-- A hanger that's too wide stretches a knit, and then drops it.
-- Tangled hangers don't breed, and hold no clothes.
-- In the dark, hangers breed, then tangle, and then clothes fall. So a newborn can tangle at once,
-  but a hanger that drops its garment neither breeds nor tangles that week.
-- Each bare couple has an 80% chance of one young, which hangs between them. A hanger may breed with
-  both neighbors. Nothing is born once the rail holds 26.
-- Hangers keep their order and their ribbons in the dark, and a newborn has no ribbon.
-- Five or more empty hangers in a row, tangled or not, are a crowd. Neighbors in a crowd snag with a
-  chance of 15% plus 1% for each point of their two hooks.
-- `hang` and `close` hang the basket by habit: the heaviest garment first, on the strongest bare
-  hanger that suits it and has no ribbon. What nothing suits then takes the strongest that's left.
-  A tie goes to the hanger on the left, and to the garment that `clothes` lists first.
-- The roster's notes describe the night that `close` would bring now, after habit has hung the
-  basket. A hanger that habit will dress "gets the" garment, and counts as dressed for the other
-  notes. The picture, the basket and `clothes` show things as they are.
-- A whole row of fewer than five empty hangers "may tangle" if its young could make it a crowd. That
-  counts one young for each couple in it after habit, but no more than the rail has room for.
-- `unhang` sets aside any garment that has arrived, wherever it is, until it's hung by hand or the
-  week ends. Nothing else sets one aside. It stays in the basket, scores nothing and still counts
-  among the week's garments. The report lists it apart from those that lacked a hanger.
+### Hangers and their names
+- Widths run from 30 to 50, and stiffness and hook from 1 to 20.
+- A newborn or a customer's hanger gets the next name on a fixed list whose initial is free, even if
+  an earlier hanger had it. Later names go on from there.
+- A customer's hanger is named once the traded ones have gone, so it may share an initial with one
+  of them. It's no birth and no founder, but is like any other hanger from then on.
+- Giving away the last hanger doesn't end the game.
+
+### Clothes
+- Habit hangs the heaviest garment first, on the strongest bare hanger that suits it and has no
+  ribbon. What nothing suits then takes the strongest that's left. A tie goes to the hanger on the
+  left, and to the garment that `clothes` lists first.
 - `hang` says "No hanger is free." only if it leaves a garment that isn't set aside.
-- `keep` and `release` on a tangled hanger tie or untie the ribbons of its whole clump.
 - A garment that's hung by hand may go on any untangled hanger, even one with a ribbon.
+- `unhang` takes a garment whether or not it's hanging. One that's set aside scores nothing, and
+  still counts among the week's garments. The report lists it apart from those that lacked a hanger.
 - A garment goes back to the basket if it falls, if another takes its hanger, or if its hanger is
   kept, given away or traded. Each one that stayed up has an even chance of being worn, and so going
-  back.
-- Giving away, trading or untangling a clump costs one of the week's three pulls, however large it
-  is. Unused pulls are lost. Moving is free.
-- `sort` rearranges the rail once, by width, stiffness (or "stiff") or hook, with the greatest on the
-  left. A clump sorts as one, keeps its own order, and ranks as its greatest hanger by that measure.
-  Hangers and clumps that tie stay in the order that they were in. It works with no pulls left,
-  draws no chance, and leaves the basket and what's set aside alone. Its answer is what `look` would
-  then print, even if nothing moved or the rail is empty.
-- Four customers each have one order, and are always told of in this sequence. A hanger fits if its
-  width is within 1 of the founder's, whatever has become of that founder, and its stiffness and
-  hook are both at least the grade. Orders draw no chance.
+  back. Stretching does no lasting harm.
+
+### In the dark
+- Hangers breed, then tangle, and then clothes fall. So a newborn can tangle at once, but a hanger
+  that drops its garment neither breeds nor tangles that week.
+- Each bare couple has an 80% chance of its young, and a hanger may breed with both neighbors.
+- Hangers keep their ribbons, and a newborn has none.
+- Tangled hangers count toward a crowd. Neighbors in a crowd snag with a chance of 15% plus 1% for
+  each point of their two hooks.
+
+### Arranging the rail
+- `keep` and `release` on a tangled hanger tie or untie the ribbons of its whole clump.
+- `sort` takes "stiff" for stiffness. It rearranges the rail just once, and a clump keeps its own
+  order. Its answer is what `look` would then print, even if nothing moved or the rail is empty.
+- Unused pulls are lost at the end of the week.
+
+### Orders
+- The customers are always told of in this sequence. An order is open in its weeks, both ends
+  included, until it's filled. A hanger fits if its width is within 1 of the founder's, whatever has
+  become of that founder, and its stiffness and hook are both at least the grade.
 
   | Customer | Weeks | Founder | Grade | Points | Sends (width, stiffness, hook) |
   |-|-|-|-|-|-|
@@ -76,26 +75,19 @@ None.
   | theater | 8-11 | Clara | 12 | 8 | 47, 17, 13 |
   | museum | 11-14 | Dennis | 14 | 12 | 37, 14, 17 |
 
-- An order is open in its weeks, both ends included, until it's filled. While it's open, the
-  forecast names every hanger that fits it, even a dressed or tangled one, in rail order, and even
-  if no pull is left to trade it. Each tangled one is followed by "(clump of N)", where N counts its
-  whole clump, itself included, whether or not the others fit. A line may break inside that note.
-- In a trade, only the hanger that's named has to fit, and not the rest of its clump. The customer's
-  hanger comes bare, untangled and without a ribbon. It's no birth and no founder, but is like any
-  other hanger from then on.
-- The customer's hanger is named as a newborn would be once the others have gone, except that the
-  names of all that this trade takes are passed over. It may share an initial with one of them, and
-  later newcomers' names go on from the one that it got. A newborn, or another trade's hanger, may
-  get the name of a hanger that left earlier, even in the same week.
+- An open order names those that fit in rail order, even if they're dressed, or no pull is left. The
+  N in "(clump of N)" counts the whole clump, and a line may break inside that note.
+- In a trade, only the hanger that's named has to fit, and not the rest of its clump.
 - A trade is refused for the first of these: its wording, an unknown customer, an unknown hanger, an
   order that isn't open, a flaw (ranked as for garments), and having no pull left.
-- Each week scores 1 for each garment that stayed up, less 1 for each knit that was stretched. The
-  gown earns 30 more. Stretching does no lasting harm.
-- An order's points count when the door closes, in the week that it was filled. A missed one costs
-  nothing. The report's list ends with those that paid or gave up that week, and the ending says how
-  many were filled.
-- The final score earns one of five titles, which change at 95, 120, 150 and 185.
+
+### The roster, the report and the ending
+- A hanger that "gets the" garment counts as dressed for the roster's other notes, though the
+  picture, the basket and `clothes` don't show it so yet.
+- A whole row of fewer than five empty hangers "may tangle" if its young could make it a crowd. That
+  counts one young for each couple in it after habit, but no more than the rail has room for.
+- The report's list ends with the customers who paid or gave up that week.
 - A report's drift is the change in the herd's average since the founders. One of less than 0.5
   isn't mentioned, one of less than 1.5 is "a little", and one of 4 or more is "much".
-- A game isn't saved, `quit` doesn't ask first, and the end of input ends the game quietly. Giving
-  away the last hanger doesn't end it.
+- The ending says how many orders were filled. The final score earns one of five titles, which
+  change at 95, 120, 150 and 185.
